@@ -1,0 +1,73 @@
+// The instrument's service log, which divides time into periods.
+import unicode
+import ./sheet { Sheet }
+import ./span { Span }
+
+pub data Event { during: Span, date: Text, description: Text, is_lamp_change: Bool }
+
+// The events are in the order in which they end.
+pub type ServiceLog { pub readonly events: List<Event> }
+
+pub fn ServiceLog.new(events: [Event]) -> ServiceLog {
+  claim is_permutation(result.events, events)
+
+  ServiceLog { events: events.sorted_by(event => event.during.end) }
+}
+
+const lamp_words = ["lamp", "bulb", "burner"]
+const change_words = ["chang", "replac", "new", "swap", "install"]
+
+fn is_lamp_change(description: Str) -> Bool {
+  text = unicode.name_key(description)
+  lamp_words.any(lamp => {
+    text == lamp or (text.contains(lamp) and change_words.any(word => text.contains(word)))
+  })
+}
+
+fn is_note(description: Str) -> Bool {
+  text = unicode.name_key(description)
+  (text == "note" or text.starts_with("note:")) and not is_lamp_change(description)
+}
+
+// Every entry but a note is an event, so a lamp change divides the images however it's worded.
+pub fn read(log: Sheet) -> ServiceLog {
+  time_columns = log.time_columns()
+  event_column = log.column("event")
+  var events = List<Event>()
+  for row in log.rows {
+    description = log.required(row, event_column)
+    if is_note(description) { continue }
+
+    date = row.joined(time_columns)
+    during = span.parse(date)
+      else fail log.error(row, "can't read the time \"{date}\": {span.expected_form}")
+    events.push(Event { during, date, description, is_lamp_change: is_lamp_change(description) })
+  }
+
+  ServiceLog(events)
+}
+
+// Returns an event that may have come either before or after an image that was taken then.
+pub fn ServiceLog.event_during(self, taken: Span) -> Event? {
+  claim (result is none) == every event in @events { not event.during.overlaps(taken) }
+
+  @events.first_where(event => event.during.overlaps(taken))
+}
+
+// A period is numbered by how many events came before it.
+pub fn ServiceLog.period(self, taken: Span) -> Int {
+  @events.count(event => event.during.is_before(taken))
+}
+
+pub fn ServiceLog.period_name(self, period: Int) -> Text {
+  if period > 0 { return "after {@events[period - 1].name()}" }
+  if @events.first() is some(first) { "before {first.name()}" } else { "none logged" }
+}
+
+pub fn Event.name(self) -> Text { "\"{@description}\" ({@date})" }
+
+// Returns when the lamp that was in use then had been put in, if the log goes back that far.
+pub fn ServiceLog.lamp_installed(self, taken: Span) -> Moment? {
+  change = try @events.last_where(event => event.is_lamp_change and event.during.is_before(taken))
+  change.during.start
+}

@@ -1,0 +1,39 @@
+import ./helpers { at, sheet_of }
+import ./sheet { InputError }
+
+fn log_of(rows: Str) -> ServiceLog { read(sheet_of("date,event\n{rows}")) }
+
+test "periods follow the dates, and not the order of the rows" {
+  log = log_of("2026-03-20,Objective cleaned\n2026-03-09 12:00,Lamp replaced\n")
+  times = ["2026-03-09 11:59", "2026-03-09 12:01", "2026-03-21"]
+  expect times.map(text => log.period_name(log.period(at(text)))) == [
+    `before "Lamp replaced" (2026-03-09 12:00)`,
+    `after "Lamp replaced" (2026-03-09 12:00)`,
+    `after "Objective cleaned" (2026-03-20)`,
+  ]
+  expect log.lamp_installed(at("2026-03-01")) is none
+  expect log.lamp_installed(at("2026-03-21")) == at("2026-03-09 12:00").start
+}
+
+test "an event with only a date covers its whole day" {
+  log = log_of("2026-03-09,lamp change\n")
+  expect log.event_during(at(each("2026-03-09 00:00", "2026-03-09 23:59:59"))) is not none
+  expect log.event_during(at(each("2026-03-08 23:59:59", "2026-03-10"))) is none
+}
+
+test "a lamp change divides time however it's worded" {
+  wording = each("LAMP", "new bulb", "HBO 100 getauscht", "note: lamp replaced", "notebook PC")
+  expect log_of("2026-03-09,{wording}\n").period(at("2026-03-10")) == 1
+}
+
+expect is_lamp_change("Replaced Hg burner") and not is_lamp_change("lamp aligned")
+expect log_of("2026-03-09,Note: out of oil\n2026-03-10,note\n").events.is_empty()
+expect log_of("").period_name(0) == "none logged"
+
+test "an event that can't be dated stops the check" {
+  expect log_of("9 March,lamp change\n") fails InputError {
+    message: "in.csv, line 2: can't read the time \"9 March\": write it as 2026-03-09 or 2026-03-09 14:30, with no time zone",
+  }
+
+  expect log_of("2026-03-09,\n") fails InputError { message: "in.csv, line 2: the event is blank" }
+}
