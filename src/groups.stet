@@ -1,0 +1,33 @@
+// The student's group assignments.
+import ./sheet { InputError, Sheet }
+
+pub data Assignments {
+  names: List<Text>,  // each group once, in the file's order
+  by_image: Map<Text, Text?>,
+}
+
+pub fn read(source: Sheet) -> Assignments {
+  image_column = source.column("image")
+  group_column = source.column("group")
+  var names = Set<Text>(), by_image = Map<Text, Text?>()
+  for row in source.rows {
+    image = source.required(row, image_column)
+    group = row.cells[group_column]
+    edit assigned = by_image.get_or_insert(image, none)
+    if group.is_empty() { continue }
+    if assigned is some(earlier) and earlier != group {
+      fail source.error(row, "{image} is in both {earlier} and {group}")
+    }
+
+    assigned = group
+    names.add(group)
+  }
+
+  if names.size < 2 {
+    fail InputError { message: "{source.name}: there have to be at least two groups to compare" }
+  }
+
+  Assignments { names: names.keys(), by_image }
+}
+
+pub fn Assignments.group_of(self, image: Str) -> Text? { try @by_image.get(image) }

@@ -1,0 +1,75 @@
+// The acquisition records: a row for each image and color channel.
+import ./sheet { InputError, Sheet }
+
+// These two columns describe an image's conditions, but aren't settings that have to match.
+pub const session_column = "session"
+pub const lamp_column = "lamp_hours"
+
+// The group is here so that one sheet can serve as both the records and the group assignments.
+const label_columns = ["image", "channel", "date", "time", "group"]
+
+// `values` has every other column, apart from the cells that say nothing.
+pub data Record { image: Text, channel: Text, time: Text, values: Map<Text, Text> }
+
+// `ignored` has the columns to leave out, as the user typed them.
+pub fn read(sheets: [Sheet], ignored: [Text]) -> List<Record> {
+  skipped = ignored.map(name => sheet.heading_key(name))
+  for heading in skipped {
+    if label_columns.has(heading) or not sheets.any(each => each.headings.has(heading)) {
+      fail InputError { message: "--ignore: the records have no setting called {heading}" }
+    }
+  }
+
+  sheets.flat_map(each => read_sheet(each, skipped))
+}
+
+fn read_sheet(source: Sheet, skipped: [Text]) -> List<Record> {
+  image_column = source.column("image")
+  channel_column = source.column("channel")
+  time_columns = source.time_columns()
+  source.rows.map(row => {
+    var values = Map<Text, Text>()
+    for column, heading in source.headings {
+      cell = row.cells[column]
+      if label_columns.has(heading) or skipped.has(heading) or is_missing(cell) { continue }
+      if heading.is_empty() { fail source.error(row, "column {column + 1} has no heading") }
+      values[heading] = if heading == session_column { cell } else { plain_number(cell) }
+    }
+
+    Record {
+      image: source.required(row, image_column),
+      channel: source.required(row, channel_column),
+      time: row.joined(time_columns),
+      values,
+    }
+  })
+}
+
+// "none" isn't here, since it's a real setting for a filter.
+const missing_markers = ["", "?", "na", "n/a", "#n/a", "nan", "null", "unknown"]
+
+pub fn is_missing(cell: Str) -> Bool {
+  missing_markers.any(marker => cell.equals_no_case_ascii(marker))
+}
+
+// Drops the zeros that don't change a number, so that 200.0 matches 200. Other text is left alone.
+// This works on the digits, since a float would make two long serial numbers equal.
+fn plain_number(cell: Str) -> Text {
+  (whole, some(fraction)) = cell.cut('.') else return cell
+  digits = whole.trim_prefix("-") + fraction
+  if digits.is_empty() or not digits.bytes.all(byte => byte.is_digit()) { return cell }
+
+  last = fraction.bytes.find_last_where(byte => byte != '0')
+  units = if whole.trim_prefix("-").is_empty() { "{whole}0" } else { "{whole}" }
+  if last is some(at) { "{units}.{fraction[..at + 1]}" } else { units }
+}
+
+// Returns the reading of the lamp's counter, or none if it's missing or isn't a number of hours.
+pub fn Record.lamp_hours(self) -> Duration? {
+  cell = try @values.get(lamp_column)
+
+  // A comma is a decimal mark, unless it might separate thousands, as in 1,200.
+  if cell.cut(',').1?.size == 3 { return none }
+  hours = try cell.replace(",", ".").to_float()
+  if hours >= 0.0 { Duration.from_float_seconds(hours * 3600.0) } else { none }
+}

@@ -1,0 +1,55 @@
+import ./helpers { sheet_of }
+
+test "every column that isn't a label is a value, unless it's ignored or says nothing" {
+  first = sheet_of("image,channel,time,group,Gain,Stage X\na,GFP,2026-03-02,control,1.50,17\n")
+  second = sheet_of("date,image,channel,gain,filter\n2026-03-03,b,GFP,N/A,none\n")
+  expect read([first, second], ["stage x"]) == [
+    Record {
+      image: "a",
+      channel: "GFP",
+      time: "2026-03-02",
+      values: Map.of_pairs([("gain", "1.5")]),
+    },
+    Record {
+      image: "b",
+      channel: "GFP",
+      time: "2026-03-03",
+      values: Map.of_pairs([("filter", "none")]),
+    },
+  ]
+}
+
+test "only the zeros that don't change a number are dropped" {
+  cells = ["200", "200.00", "0.50", ".5", "-.50", "10.01", "1.4.0", "40x/1.30", "."]
+  expect cells.map(cell => plain_number(cell))
+    == ["200", "200", "0.5", "0.5", "-0.5", "10.01", "1.4.0", "40x/1.30", "."]
+}
+
+fn hours(cell: Str) -> Duration? {
+  read([sheet_of("image;channel;time;lamp_hours\na;GFP;;{cell}\n")], [])[0].lamp_hours()
+}
+
+test "lamp hours are a number from zero up" {
+  expect hours(each("1.5", "1,5", "1.500")) == 90m
+  expect hours(each("", "-1", "1,200", "12 h", "inf", "1e300")) is none
+}
+
+fn refusal(text: Str, ignored: [Text]) -> Text {
+  _ = read([sheet_of(text)], ignored) catch e { return e.message }
+  "accepted"
+}
+
+test "a record that can't be told apart from others stops the check" {
+  expect refusal("image,channel,time\n,GFP,2026-03-02\n", [])
+    == "in.csv, line 2: the image is blank"
+  expect refusal("image,channel,time\na,,2026-03-02\n", [])
+    == "in.csv, line 2: the channel is blank"
+  expect refusal("image,channel\n", []) == "in.csv: there's no column called date or time"
+  expect refusal("image,channel,time,\na,GFP,,3\n", []) == "in.csv, line 2: column 4 has no heading"
+}
+
+test "only a setting can be ignored" {
+  name = each("gian", "time")
+  expect refusal("image,channel,time,gain\n", [name])
+    == "--ignore: the records have no setting called {name}"
+}
