@@ -1,0 +1,65 @@
+// Brings the three inputs together.
+import ./groups { Assignments }
+import ./records { Record }
+import ./service { ServiceLog }
+import ./sheet { InputError }
+import ./span
+
+// Where the records name no sessions, a longer pause than this begins a new one.
+const longest_pause = 4h
+
+pub data Experiment {
+  images: Set<Text>,    // all that the groups or the records name
+  channels: Set<Text>,  // all in which an image that has a group was taken
+  records: List<Record>,
+  assignments: Assignments,
+  log: ServiceLog,
+  session_starts: List<Moment>,
+}
+
+pub fn Experiment.new(
+  take all_records: List<Record>,
+  take assignments: Assignments,
+  take log: ServiceLog,
+) -> Experiment {
+  claim if succeeds {
+    every record in old all_records { result.images.has(record.image) }
+  }
+
+  claim if succeeds {
+    every image, _ in (old assignments).by_image { result.images.has(image) }
+  }
+
+  var images = Set.of(assignments.by_image.keys()), channels = Set<Text>(), times = List<Moment>()
+  for record in all_records {
+    images.add(record.image)
+    if assignments.group_of(record.image) is none { continue }
+
+    channels.add(record.channel)
+    if span.parse(record.time) is some(taken) { times.push(taken.start) }
+  }
+
+  if channels.is_empty() {
+    fail InputError {
+      message: "no image in the groups has a record: the names have to match exactly",
+    }
+  }
+
+  session_starts = starts_of_sessions(times.sorted())
+  Experiment { images, channels, records: all_records, assignments, log, session_starts }
+}
+
+fn starts_of_sessions(times: [Moment]) -> List<Moment> {
+  var starts = List<Moment>()
+  for index, moment in times {
+    if index == 0 or moment - times[index - 1] > longest_pause { starts.push(moment) }
+  }
+
+  starts
+}
+
+// Names the session of an image that has a group by when that session began.
+pub fn Experiment.session_at(self, moment: Moment) -> Text {
+  begun = @session_starts.partition_point(start => start <= moment)
+  span.minute_text(@session_starts[begun - 1])
+}
