@@ -1,4 +1,5 @@
 // Shorthand that the tests share.
+import ./channel { Shot }
 import ./experiment { Experiment }
 import ./groups
 import ./records
@@ -15,4 +16,17 @@ pub fn experiment_of(table_text: Str, events: Str = "") -> Experiment {
   source = sheet_of(table_text)
   log = service.read(sheet_of("date,event\n{events}"))
   Experiment(records.read([source], []), groups.read(source), log)
+}
+
+// Makes an image with one setting, in a session that's named after its lamp's age in whole days.
+pub fn shot_with(image: Str, group: Str, gain: Int = 1, hours: Int = 0, period: Int = 0) -> Shot {
+  Shot {
+    image,
+    group,
+    taken: at("2026-03-02"),
+    settings: ["{gain}"],
+    period,
+    session: "day {hours / 24}",
+    lamp_age: hours * 1h,
+  }
 }
