@@ -1,0 +1,97 @@
+// Runs the whole check on an experiment. The claims here are the rules in NOTES.md.
+import ./channel { Channel, Columns, Lacking, Shot, is_placed_in_time }
+import ./experiment { Experiment }
+import ./service { Event, ServiceLog }
+import ./sets { AgeSpread, ImageSet, Tolerance, are_comparable, times_placed }
+import ./span { Span }
+
+pub data Criteria {
+  lamp_hours: AgeSpread,  // how far lamp age may vary in a set, by the lamp's counter
+  lamp_days: AgeSpread,   // the same by the calendar, where there's no counter
+  splits_sessions: Bool,
+}
+
+// What was found in one color channel.
+pub data Findings {
+  channel: Text,
+  columns: Columns,
+  tolerance: Tolerance,
+  sets: List<ImageSet>,
+  lacking: List<Lacking>,
+}
+
+spec fn are_on_one_side(a: Shot, b: Shot, event: Event) -> Bool {
+  (a.taken.end <= event.during.start and b.taken.end <= event.during.start)
+    or (event.during.end <= a.taken.start and event.during.end <= b.taken.start)
+}
+
+pub fn check(study: Experiment, criteria: Criteria) -> List<Findings> {
+  study.channels.map(name => check_channel(study, name, criteria))
+}
+
+fn check_channel(study: Experiment, name: Str, criteria: Criteria) -> Findings {
+  // Images taken on opposite sides of a lamp change, or any other service, never share a set.
+  claim every set in result.sets {
+    every a in set.shots {
+      every b in set.shots {
+        every event in study.log.events { are_on_one_side(a, b, event) }
+      }
+    }
+  }
+
+  // Each image is in exactly one set, or is listed as lacking data.
+  claim every image in study.images {
+    times_placed(result.sets, image) + result.lacking.count(each => each.image == image) == 1
+  }
+
+  claim every set in result.sets {
+    every a in set.shots {
+      every b in set.shots { are_comparable(a, b, result.tolerance) }
+    }
+  }
+
+  claim result.tolerance.splits_sessions == criteria.splits_sessions
+  claim result.tolerance.lamp_age
+    == if result.columns.has_lamp_counter { criteria.lamp_hours } else { criteria.lamp_days }
+
+  Channel { columns, shots, lacking, .. } = Channel.of(study, name)
+  tolerance = Tolerance {
+    lamp_age: if columns.has_lamp_counter { criteria.lamp_hours } else { criteria.lamp_days },
+    splits_sessions: criteria.splits_sessions,
+  }
+
+  image_sets = sets.divide(shots, tolerance)
+  prove every a in shots, b in shots {
+    if a.period == b.period {
+      every event in study.log.events { are_on_one_side(a, b, event) }
+    }
+  } by {
+    one_period_is_one_side(study.log, a, b)
+  }
+
+  Findings { channel: name, columns, tolerance, sets: image_sets, lacking }
+}
+
+// An event between two images counts toward the later one's period, and not the earlier one's.
+proof fn one_period_is_one_side(log: ServiceLog, a: Shot, b: Shot) {
+  require is_placed_in_time(a, log), is_placed_in_time(b, log)
+  claim if a.period == b.period {
+    every event in log.events { are_on_one_side(a, b, event) }
+  }
+
+  more_come_before(log.events, a.taken, b.taken)
+  more_come_before(log.events, b.taken, a.taken)
+}
+
+proof fn more_come_before(events: [Event], early: Span, late: Span) {
+  spec before_early = events.count(event => event.during.is_before(early))
+  spec before_late = events.count(event => event.during.is_before(late))
+  claim if early.start <= late.start { before_early <= before_late }
+  claim if early.start <= late.start and before_early == before_late {
+    every event in events {
+      event.during.is_before(early) == event.during.is_before(late)
+    }
+  }
+
+  if events.size > 0 { more_come_before(events[..events.size - 1], early, late) }
+}
