@@ -20,6 +20,8 @@ pub data Findings {
   lacking: List<Lacking>,
 }
 
+pub fn Findings.has_warnings(self) -> Bool { not @lacking.is_empty() }
+
 spec fn are_on_one_side(a: Shot, b: Shot, event: Event) -> Bool {
   (a.taken.end <= event.during.start and b.taken.end <= event.during.start)
     or (event.during.end <= a.taken.start and event.during.end <= b.taken.start)

@@ -1,0 +1,98 @@
+// Puts the findings into words.
+import printf
+import unicode/wrapping
+import ./channel { Lack, Shot }
+import ./experiment { Experiment }
+import ./factors { Factor }
+import ./findings { Findings }
+import ./span
+
+const page_width = 100
+
+type Page { text: Text = "" }
+
+// Adds a line, and wraps it if it's long. Names come from the input, so they're made safe to show.
+fn Page.line(edit self, depth: Size, line: Str) {
+  safe = printf.replace_control_chars(line)
+  room = page_width - 2 * depth - 4
+  pieces = wrapping.at_spaces(safe, F64(room), piece => F64(piece.char_count()))
+  for index, piece in pieces {
+    @text.add(" ".repeat(2 * depth + if index == 0 { 0 } else { 4 }))
+    @text.add("{piece}\n")
+  }
+}
+
+fn Page.heading(edit self, depth: Size, title: Str) {
+  if not @text.is_empty() { @text.add("\n") }
+  @line(depth, title)
+}
+
+pub fn write(study: Experiment, channels: [Findings]) -> Text {
+  var page = Page {}
+  for found in channels {
+    page.heading(0, "Channel {found.channel}")
+    page.sets(study, found)
+    page.lacking(found)
+  }
+
+  page.heading(0, "Summary")
+  for found in channels { page.line(1, "{found.channel}: {summary(found)}") }
+  page.text
+}
+
+fn summary(found: Findings) -> Text {
+  if not found.has_warnings() { return "no warnings" }
+  "{images(found.lacking.size)} lacking data"
+}
+
+fn images(count: Int) -> Text { count.with_noun("image", "images") }
+
+fn values(factor: Factor, shots: [Shot], study: Experiment, found: Findings) -> Text {
+  factor.values(shots, found.columns, study.log)
+}
+
+fn Page.sets(edit self, study: Experiment, found: Findings) {
+  columns = found.columns
+  limit = "{factors.age_number(found.tolerance.lamp_age, columns)} {factors.age_unit(columns)}"
+  source = if columns.has_lamp_counter {
+    "is read from the counter"
+  } else {
+    "counts from the last lamp change, or else the first image"
+  }
+
+  @line(1, "Lamp age {source}, and may vary by {limit} in a set.")
+
+  for index, set in found.sets {
+    @heading(1, "Set {index + 1}")
+    for factor in factors.all_in(columns) {
+      @line(2, "{factor.name(columns)}: {values(factor, set.shots, study, found)}")
+    }
+
+    by_time = set.shots.sorted_by(shot => shot.taken.start)
+    for group, shots in by_time.group_by(shot => shot.group) {
+      @line(2, "{images(shots.size)} of {group}: {shots.map(shot => shot.image).join(", ")}")
+    }
+  }
+}
+
+fn Page.lacking(edit self, found: Findings) {
+  if found.lacking.is_empty() { return }
+
+  @heading(1, "Lacking data")
+  for reason, lacking in found.lacking.group_by(each => explain(each.reason)) {
+    @line(2, "{reason}: {lacking.map(each => each.image).join(", ")}")
+  }
+}
+
+fn explain(reason: Lack) -> Text {
+  match reason {
+    :no_group => "not assigned to a group"
+    :no_record => "no record in this channel"
+    :records_disagree => "two records that disagree"
+    :no_settings => "no settings recorded"
+    :missing(column) => "no {column} recorded"
+    :unreadable("time", cell) => "can't read the time \"{cell}\" ({span.expected_form})"
+    :unreadable(column, cell) => "can't read the {column} \"{cell}\""
+    :during_event(event) => "could have been taken before or after {event}"
+  }
+}
