@@ -1,5 +1,6 @@
 // Runs the whole check on an experiment. The claims here are the rules in NOTES.md.
 import ./channel { Channel, Columns, Lacking, Shot, is_placed_in_time }
+import ./comparisons { Comparison, is_made_if_wanted, share_a_set }
 import ./experiment { Experiment }
 import ./service { Event, ServiceLog }
 import ./sets { AgeSpread, ImageSet, Tolerance, are_comparable, times_placed }
@@ -9,6 +10,7 @@ pub data Criteria {
   lamp_hours: AgeSpread,  // how far lamp age may vary in a set, by the lamp's counter
   lamp_days: AgeSpread,   // the same by the calendar, where there's no counter
   splits_sessions: Bool,
+  control: Text? = none,  // the group to compare the others with, in place of every pair
 }
 
 // What was found in one color channel.
@@ -18,9 +20,12 @@ pub data Findings {
   tolerance: Tolerance,
   sets: List<ImageSet>,
   lacking: List<Lacking>,
+  comparisons: List<Comparison>,
 }
 
-pub fn Findings.has_warnings(self) -> Bool { not @lacking.is_empty() }
+pub fn Findings.has_warnings(self) -> Bool {
+  not @lacking.is_empty() or @comparisons.any(each => each.is_flagged())
+}
 
 spec fn are_on_one_side(a: Shot, b: Shot, event: Event) -> Bool {
   (a.taken.end <= event.during.start and b.taken.end <= event.during.start)
@@ -46,6 +51,17 @@ fn check_channel(study: Experiment, name: Str, criteria: Criteria) -> Findings {
     times_placed(result.sets, image) + result.lacking.count(each => each.image == image) == 1
   }
 
+  // Each comparison is made, and is flagged exactly when no set contains both groups.
+  spec names = study.assignments.names
+  claim every j in 0..names.size, i in 0..j {
+    is_made_if_wanted(result.comparisons, names[i], names[j], criteria.control)
+  }
+
+  claim every each in result.comparisons {
+    each.is_flagged() == not share_a_set(result.sets, each.first, each.second)
+  }
+
+  // Images in one set have the same settings, and a lamp age within the limit.
   claim every set in result.sets {
     every a in set.shots {
       every b in set.shots { are_comparable(a, b, result.tolerance) }
@@ -71,7 +87,14 @@ fn check_channel(study: Experiment, name: Str, criteria: Criteria) -> Findings {
     one_period_is_one_side(study.log, a, b)
   }
 
-  Findings { channel: name, columns, tolerance, sets: image_sets, lacking }
+  Findings {
+    channel: name,
+    columns,
+    tolerance,
+    sets: image_sets,
+    lacking,
+    comparisons: comparisons.compare_all(image_sets, study.assignments.names, criteria.control),
+  }
 }
 
 // An event between two images counts toward the later one's period, and not the earlier one's.

@@ -4,6 +4,7 @@ import ./experiment { Experiment }
 import ./groups
 import ./records
 import ./service
+import ./sets { ImageSet, Tolerance }
 import ./sheet { Sheet }
 import ./span { Span }
 
@@ -29,4 +30,8 @@ pub fn shot_with(image: Str, group: Str, gain: Int = 1, hours: Int = 0, period: 
     session: "day {hours / 24}",
     lamp_age: hours * 1h,
   }
+}
+
+pub fn sets_of(shots: [Shot]) -> List<ImageSet> {
+  sets.divide(shots, Tolerance { lamp_age: 50h, splits_sessions: false })
 }

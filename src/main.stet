@@ -24,6 +24,7 @@ data Options {
   records: Files,  // CSV with the columns image, channel and time, and one for each setting
   groups: cli.File,  // CSV with the columns image and group
   log: cli.File,  // the service log, as CSV with the columns date and event
+  control: Text?,  // compare each group with this one only
   ignore: List<Text>,  // a column that doesn't affect brightness (may be repeated)
   lamp_hours: AgeLimit = 50,  // how far lamp_hours may vary within a set
   lamp_days: AgeLimit = 30,  // how many days a set may span, if lamp_hours isn't recorded
@@ -34,6 +35,7 @@ Options is cli.Cli {
   records as "RECORDS"
   groups as "--groups FILE"
   log as "--log FILE"
+  control as "--control GROUP"
   ignore as "--ignore COLUMN"
 }
 
@@ -43,9 +45,14 @@ fn read_sheet(file: cli.File) -> Sheet {
 }
 
 fn read_experiment(options: Options) -> Experiment {
+  assignments = groups.read(read_sheet(options.groups))
+  if options.control is some(name) and not assignments.names.has(name) {
+    fail InputError { message: "--control: there's no group called {name}" }
+  }
+
   Experiment(
     records.read(options.records.map(file => read_sheet(file)), options.ignore),
-    groups.read(read_sheet(options.groups)),
+    assignments,
     service.read(read_sheet(options.log)),
   )
 }
@@ -65,6 +72,7 @@ fn main() -> u8 {
     lamp_hours: options.lamp_hours * 1h,
     lamp_days: options.lamp_days * 24h,
     splits_sessions: options.split_sessions,
+    control: options.control,
   }
 
   channels = findings.check(study, criteria)

@@ -32,6 +32,10 @@ test "a fair experiment gets no warning" with scenarios {
         2 images of control: c1, c2
         2 images of treated: t1, t2
 
+      Groups that the sets connect: control + treated
+
+      control vs treated: compare within set 1 (2 vs 2 images)
+
     Summary
       GFP: no warnings
 
@@ -45,6 +49,31 @@ test "the options change what's comparable" with scenarios {
     expect run("--lamp-hours 10").stdout.contains("Set 2")
     expect not run("--lamp-hours 11 --lamp-days 1").stdout.contains("Set 2")
     expect run("--ignore lamp_hours --lamp-days 1").stdout.contains("Set 2")
+  })
+}
+
+test "a lamp change between the groups leaves no fair basis" with scenarios {
+  with_tool(() => {
+    changes = ["2026-03-02 09:15", "2026-03-03", "2026-03-04 09:15"].map(at => "{at},new lamp\n")
+    write_file("log.csv", "date,event\n{changes.join("")}")
+    result = run()
+    expect result.exit_code == 1
+    expect result.stdout.contains("Groups that the sets connect: control | treated\n")
+    expect result.stdout.contains("control vs treated: NO FAIR BASIS")
+    expect result.stdout.contains("GFP: 1 of 1 comparison flagged")
+  })
+}
+
+test "a group with no usable image is still compared" with scenarios {
+  with_tool(() => {
+    write_file("in.csv", "{fair}\ns1,sham,GFP,,200,131\n")
+    expect run().stdout.contains("GFP: 2 of 3 comparisons flagged")
+    expect run().stdout.contains("Every image of sham lacks data.")
+    expect run("--control control").stdout.contains("GFP: 1 of 2 comparisons flagged")
+    expect run("--control Sham") == CommandResult {
+      exit_code: 2,
+      stderr: "scopecheck: --control: there's no group called Sham\n",
+    }
   })
 }
 

@@ -2,6 +2,7 @@
 import printf
 import unicode/wrapping
 import ./channel { Lack, Shot }
+import ./comparisons { Comparison }
 import ./experiment { Experiment }
 import ./factors { Factor }
 import ./findings { Findings }
@@ -33,6 +34,7 @@ pub fn write(study: Experiment, channels: [Findings]) -> Text {
     page.heading(0, "Channel {found.channel}")
     page.sets(study, found)
     page.lacking(found)
+    page.comparisons(study, found)
   }
 
   page.heading(0, "Summary")
@@ -42,10 +44,17 @@ pub fn write(study: Experiment, channels: [Findings]) -> Text {
 
 fn summary(found: Findings) -> Text {
   if not found.has_warnings() { return "no warnings" }
-  "{images(found.lacking.size)} lacking data"
+
+  flagged = found.comparisons.count(each => each.is_flagged())
+  made = found.comparisons.size.with_noun("comparison", "comparisons")
+  var parts: List<Text> = ["{flagged} of {made} flagged"]
+  if found.lacking.size > 0 { parts.push("{images(found.lacking.size)} lacking data") }
+  parts.join(", ")
 }
 
 fn images(count: Int) -> Text { count.with_noun("image", "images") }
+
+fn set_name(index: Int) -> Text { "set {index + 1}" }
 
 fn values(factor: Factor, shots: [Shot], study: Experiment, found: Findings) -> Text {
   factor.values(shots, found.columns, study.log)
@@ -95,4 +104,35 @@ fn explain(reason: Lack) -> Text {
     :unreadable(column, cell) => "can't read the {column} \"{cell}\""
     :during_event(event) => "could have been taken before or after {event}"
   }
+}
+
+fn Page.comparisons(edit self, study: Experiment, found: Findings) {
+  groups = study.assignments.names
+  clusters = comparisons.clusters(found.sets, groups)
+  connected = groups.group_by(group => clusters[group]).map((_, members) => members.join(" + "))
+  @heading(1, "Groups that the sets connect: {connected.join(" | ")}")
+
+  for pair in found.comparisons {
+    @heading(1, "{pair.first} vs {pair.second}: {verdict(pair, found)}")
+    if pair.is_flagged() and clusters[pair.first] == clusters[pair.second] {
+      @line(2, "They're connected only through other groups.")
+    }
+
+    for group in [pair.first, pair.second] {
+      if not found.sets.any(set => set.counts.has(group)) {
+        @line(2, "Every image of {group} lacks data.")
+      }
+    }
+  }
+}
+
+fn verdict(pair: Comparison, found: Findings) -> Text {
+  if pair.is_flagged() { return "NO FAIR BASIS, since no set contains both groups" }
+
+  places = pair.shared_sets.map(index => {
+    set = found.sets[index]
+    "{set_name(index)} ({set.count(pair.first)} vs {images(set.count(pair.second))})"
+  })
+
+  "compare within {places.join(", ")}"
 }

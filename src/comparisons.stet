@@ -1,0 +1,86 @@
+// Which groups the sets connect, and so which comparisons have a fair basis.
+import graph
+import ./sets { ImageSet }
+
+// `shared_sets` has the position of each set that contains both groups.
+pub data Comparison { first: Text, second: Text, shared_sets: List<Int> }
+
+pub fn Comparison.is_flagged(self) -> Bool { @shared_sets.is_empty() }
+
+pub spec fn share_a_set(sets: [ImageSet], first: Text, second: Text) -> Bool {
+  any set in sets {
+    (any shot in set.shots { shot.group == first })
+      and (any shot in set.shots { shot.group == second })
+  }
+}
+
+pub spec fn is_made_if_wanted(
+  made: [Comparison],
+  first: Text,
+  second: Text,
+  control: Text?,
+) -> Bool {
+  if control is none or control == first or control == second {
+    any each in made { each.first == first and each.second == second }
+  } else {
+    true
+  }
+}
+
+// Compares every two groups, or each with the control if there is one.
+pub fn compare_all(sets: [ImageSet], groups: [Text], control: Text?) -> List<Comparison> {
+  claim every each in result {
+    each.is_flagged() == not share_a_set(sets, each.first, each.second)
+  }
+
+  claim every j in 0..groups.size, i in 0..j {
+    is_made_if_wanted(result, groups[i], groups[j], control)
+  }
+
+  var comparisons = List<Comparison>()
+  for index, second in groups {
+    invariant every j in 0..index, i in 0..j {
+      is_made_if_wanted(comparisons, groups[i], groups[j], control)
+    }
+
+    for done, first in groups[..index] {
+      invariant every j in 0..index, i in 0..j {
+        is_made_if_wanted(comparisons, groups[i], groups[j], control)
+      }
+
+      invariant every i in 0..done { is_made_if_wanted(comparisons, groups[i], second, control) }
+
+      if control is none or control == first or control == second {
+        comparisons.push(compare(sets, first, second))
+      }
+    }
+  }
+
+  comparisons
+}
+
+fn compare(sets: [ImageSet], first: Text, second: Text) -> Comparison {
+  claim result.first == first and result.second == second
+  claim result.is_flagged() == not share_a_set(sets, first, second)
+
+  var shared_sets = List<Int>()
+  for index, set in sets {
+    if set.counts.has(first) and set.counts.has(second) { shared_sets.push(index) }
+  }
+
+  Comparison { first, second, shared_sets }
+}
+
+// Gives each group the position of the first group that a chain of sets connects it to.
+pub fn clusters(sets: [ImageSet], groups: [Text]) -> Map<Text, Int> {
+  positions = Map.of_pairs(List.filled_by(groups.size, index => (groups[index], index)))
+  var links = graph.UnionFind.new()
+  for set in sets {
+    for group, _ in set.counts {
+      _ = links.union(positions[set.shots[0].group], positions[group])
+    }
+  }
+
+  labels = links.labels(groups.size)
+  Map.of(groups, group => (group, Int(labels[positions[group]])))
+}
