@@ -1,6 +1,7 @@
 // The things other than treatment in which images can differ.
 import ./channel { Columns, Shot }
 import ./service { ServiceLog }
+import ./sets { ImageSet, Tolerance }
 
 pub type Factor = setting(index: Size) | service | session | lamp_age
 
@@ -16,6 +17,30 @@ pub fn Factor.name(self, columns: Columns) -> Text {
     :session => "session"
     :lamp_age => "lamp age"
   }
+}
+
+pub fn Factor.is_alike(self, a: Shot, b: Shot, tolerance: Tolerance) -> Bool {
+  match self {
+    :setting(index) => a.settings[index] == b.settings[index]
+    :service => a.period == b.period
+    :session => a.session == b.session
+    :lamp_age => a.lamp_age <= b.lamp_age + tolerance.lamp_age
+      and b.lamp_age <= a.lamp_age + tolerance.lamp_age
+  }
+}
+
+// Returns what keeps two sets from being one.
+pub fn dividing(
+  first: ImageSet,
+  second: ImageSet,
+  columns: Columns,
+  tolerance: Tolerance,
+) -> List<Factor> {
+  (ours, theirs) = (first.extremes(), second.extremes())
+  all_in(columns).filter(factor => {
+    (factor is not :session or tolerance.splits_sessions)
+      and ours.any(a => theirs.any(b => not factor.is_alike(a, b, tolerance)))
+  })
 }
 
 // Lists the values that some images have. There has to be at least one image.

@@ -5,6 +5,7 @@ import ./experiment { Experiment }
 import ./service { Event, ServiceLog }
 import ./sets { AgeSpread, ImageSet, Tolerance, are_comparable, times_placed }
 import ./span { Span }
+import ./strays { Strays }
 
 pub data Criteria {
   lamp_hours: AgeSpread,  // how far lamp age may vary in a set, by the lamp's counter
@@ -20,11 +21,12 @@ pub data Findings {
   tolerance: Tolerance,
   sets: List<ImageSet>,
   lacking: List<Lacking>,
+  strays: List<Strays>,
   comparisons: List<Comparison>,
 }
 
 pub fn Findings.has_warnings(self) -> Bool {
-  not @lacking.is_empty() or @comparisons.any(each => each.is_flagged())
+  not @lacking.is_empty() or not @strays.is_empty() or @comparisons.any(each => each.is_flagged())
 }
 
 spec fn are_on_one_side(a: Shot, b: Shot, event: Event) -> Bool {
@@ -93,6 +95,7 @@ fn check_channel(study: Experiment, name: Str, criteria: Criteria) -> Findings {
     tolerance,
     sets: image_sets,
     lacking,
+    strays: strays.find(image_sets),
     comparisons: comparisons.compare_all(image_sets, study.assignments.names, criteria.control),
   }
 }

@@ -77,6 +77,22 @@ test "a group with no usable image is still compared" with scenarios {
   })
 }
 
+test "a stray image is shown with what sets it apart" with scenarios {
+  expected = """
+      Stray images
+        t3 (treated): in set 2, apart from set 1
+          exposure: 250 vs 200
+          lamp age: 171 hours vs 120 to 130.5 hours
+    """
+  with_tool(() => {
+    write_file("in.csv", "{fair}\nt3,treated,GFP,2026-03-20 09:00,250,171\n")
+    result = run()
+    expect result.exit_code == 1
+    expect result.stdout.contains(expected)
+    expect result.stdout.contains("GFP: 0 of 1 comparison flagged, 1 stray image\n")
+  })
+}
+
 test "an image that lacks data is a warning, and its name can't disturb the terminal"
     with scenarios {
   with_tool(() => {

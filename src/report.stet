@@ -34,6 +34,7 @@ pub fn write(study: Experiment, channels: [Findings]) -> Text {
     page.heading(0, "Channel {found.channel}")
     page.sets(study, found)
     page.lacking(found)
+    page.strays(study, found)
     page.comparisons(study, found)
   }
 
@@ -48,6 +49,11 @@ fn summary(found: Findings) -> Text {
   flagged = found.comparisons.count(each => each.is_flagged())
   made = found.comparisons.size.with_noun("comparison", "comparisons")
   var parts: List<Text> = ["{flagged} of {made} flagged"]
+  stray_count = found.strays.sum(each => found.sets[each.set].shots.size)
+  if stray_count > 0 {
+    parts.push(stray_count.with_noun("stray image", "stray images"))
+  }
+
   if found.lacking.size > 0 { parts.push("{images(found.lacking.size)} lacking data") }
   parts.join(", ")
 }
@@ -103,6 +109,36 @@ fn explain(reason: Lack) -> Text {
     :unreadable("time", cell) => "can't read the time \"{cell}\" ({span.expected_form})"
     :unreadable(column, cell) => "can't read the {column} \"{cell}\""
     :during_event(event) => "could have been taken before or after {event}"
+  }
+}
+
+fn Page.strays(edit self, study: Experiment, found: Findings) {
+  if found.strays.is_empty() { return }
+
+  @heading(1, "Stray images")
+  for each in found.strays {
+    names = found.sets[each.set].shots.map(shot => shot.image).join(", ")
+    @line(
+      2,
+      "{names} ({each.group}): in {set_name(each.set)}, apart from {set_name(each.main_set)}",
+    )
+    @differences(3, each.set, each.main_set, study, found)
+  }
+}
+
+fn Page.differences(
+  edit self,
+  depth: Size,
+  first: Size,
+  second: Size,
+  study: Experiment,
+  found: Findings,
+) {
+  (ours, theirs) = (found.sets[first], found.sets[second])
+  for factor in factors.dividing(ours, theirs, found.columns, found.tolerance) {
+    left = values(factor, ours.extremes(), study, found)
+    right = values(factor, theirs.extremes(), study, found)
+    @line(depth, "{factor.name(found.columns)}: {left} vs {right}")
   }
 }
 

@@ -5,6 +5,7 @@ pub type AgeSpread = Duration where it >= 0s
 
 pub data Tolerance { lamp_age: AgeSpread, splits_sessions: Bool }
 
+// The images are in order of lamp age, and `counts` says how many each group has.
 pub type ImageSet { pub readonly shots: List<Shot>, pub readonly counts: Map<Text, Int> }
   claim @shots.size > 0
   claim every group: Text {
@@ -23,6 +24,9 @@ fn ImageSet.add(edit self, shot: Shot) {
 }
 
 pub fn ImageSet.count(self, group: Str) -> Int { @counts.get(group) else 0 }
+
+// The images with the lowest and the highest lamp age, which show all that defines the set.
+pub fn ImageSet.extremes(self) -> List<Shot> { [@shots[0], @shots[@shots.size - 1]] }
 
 fn ImageSet.begun(self) -> Moment {
   @shots.map(shot => shot.taken.start).min() else panic("no set is empty")
