@@ -1,9 +1,10 @@
 // Which groups the sets connect, and so which comparisons have a fair basis.
 import graph
 import ./sets { ImageSet }
+import ./tracking { Tracked, Tracker }
 
 // `shared_sets` has the position of each set that contains both groups.
-pub data Comparison { first: Text, second: Text, shared_sets: List<Int> }
+pub data Comparison { first: Text, second: Text, shared_sets: List<Int>, tracked: List<Tracked> }
 
 pub fn Comparison.is_flagged(self) -> Bool { @shared_sets.is_empty() }
 
@@ -28,7 +29,12 @@ pub spec fn is_made_if_wanted(
 }
 
 // Compares every two groups, or each with the control if there is one.
-pub fn compare_all(sets: [ImageSet], groups: [Text], control: Text?) -> List<Comparison> {
+pub fn compare_all(
+  sets: [ImageSet],
+  groups: [Text],
+  control: Text?,
+  tracker: Tracker,
+) -> List<Comparison> {
   claim every each in result {
     each.is_flagged() == not share_a_set(sets, each.first, each.second)
   }
@@ -51,7 +57,7 @@ pub fn compare_all(sets: [ImageSet], groups: [Text], control: Text?) -> List<Com
       invariant every i in 0..done { is_made_if_wanted(comparisons, groups[i], second, control) }
 
       if control is none or control == first or control == second {
-        comparisons.push(compare(sets, first, second))
+        comparisons.push(compare(sets, first, second, tracker))
       }
     }
   }
@@ -59,7 +65,7 @@ pub fn compare_all(sets: [ImageSet], groups: [Text], control: Text?) -> List<Com
   comparisons
 }
 
-fn compare(sets: [ImageSet], first: Text, second: Text) -> Comparison {
+fn compare(sets: [ImageSet], first: Text, second: Text, tracker: Tracker) -> Comparison {
   claim result.first == first and result.second == second
   claim result.is_flagged() == not share_a_set(sets, first, second)
 
@@ -68,7 +74,7 @@ fn compare(sets: [ImageSet], first: Text, second: Text) -> Comparison {
     if set.counts.has(first) and set.counts.has(second) { shared_sets.push(index) }
   }
 
-  Comparison { first, second, shared_sets }
+  Comparison { first, second, shared_sets, tracked: tracker.between(first, second) }
 }
 
 // Gives each group the position of the first group that a chain of sets connects it to.

@@ -1,4 +1,5 @@
 import ./helpers { sets_of, shot_with }
+import ./sets { Tolerance }
 
 const doses: List<Text> = ["control", "low", "high", "never imaged"]
 
@@ -12,20 +13,24 @@ fn chain() -> List<ImageSet> {
   ])
 }
 
+fn untracked() -> Tracker {
+  Tracker([], [], Tolerance { lamp_age: 0s, splits_sessions: false })
+}
+
 test "a chain of sets connects groups, but is no basis for comparing its ends" {
-  expect compare_all(chain(), doses[..3], none) == [
-    Comparison { first: "control", second: "low", shared_sets: [0] },
-    Comparison { first: "control", second: "high", shared_sets: [] },
-    Comparison { first: "low", second: "high", shared_sets: [1] },
+  expect compare_all(chain(), doses[..3], none, untracked()) == [
+    Comparison { first: "control", second: "low", shared_sets: [0], tracked: [] },
+    Comparison { first: "control", second: "high", shared_sets: [], tracked: [] },
+    Comparison { first: "low", second: "high", shared_sets: [1], tracked: [] },
   ]
   expect clusters(chain(), doses).values() == [0, 0, 0, 3]
 }
 
 test "with a control, only the comparisons with it are made" {
-  made = compare_all(chain(), doses, "low")
+  made = compare_all(chain(), doses, "low", untracked())
   expect made.map(each => "{each.first}/{each.second}")
     == ["control/low", "low/high", "low/never imaged"]
   expect made.map(each => each.is_flagged()) == [false, false, true]
 }
 
-expect compare_all([], doses, none).count(each => each.is_flagged()) == 6
+expect compare_all([], doses, none, untracked()).count(each => each.is_flagged()) == 6

@@ -2,10 +2,12 @@
 import ./channel { Channel, Columns, Lacking, Shot, is_placed_in_time }
 import ./comparisons { Comparison, is_made_if_wanted, share_a_set }
 import ./experiment { Experiment }
+import ./factors
 import ./service { Event, ServiceLog }
 import ./sets { AgeSpread, ImageSet, Tolerance, are_comparable, times_placed }
 import ./span { Span }
 import ./strays { Strays }
+import ./tracking { Tracker }
 
 pub data Criteria {
   lamp_hours: AgeSpread,  // how far lamp age may vary in a set, by the lamp's counter
@@ -26,7 +28,9 @@ pub data Findings {
 }
 
 pub fn Findings.has_warnings(self) -> Bool {
-  not @lacking.is_empty() or not @strays.is_empty() or @comparisons.any(each => each.is_flagged())
+  not @lacking.is_empty()
+    or not @strays.is_empty()
+    or @comparisons.any(each => each.is_flagged() or not each.tracked.is_empty())
 }
 
 spec fn are_on_one_side(a: Shot, b: Shot, event: Event) -> Bool {
@@ -89,6 +93,7 @@ fn check_channel(study: Experiment, name: Str, criteria: Criteria) -> Findings {
     one_period_is_one_side(study.log, a, b)
   }
 
+  tracker = Tracker(shots, factors.all_in(columns), tolerance)
   Findings {
     channel: name,
     columns,
@@ -96,7 +101,9 @@ fn check_channel(study: Experiment, name: Str, criteria: Criteria) -> Findings {
     sets: image_sets,
     lacking,
     strays: strays.find(image_sets),
-    comparisons: comparisons.compare_all(image_sets, study.assignments.names, criteria.control),
+    comparisons: comparisons.compare_all(
+      image_sets, study.assignments.names, criteria.control, tracker,
+    ),
   }
 }
 

@@ -93,6 +93,42 @@ test "a stray image is shown with what sets it apart" with scenarios {
   })
 }
 
+test "groups from different sessions get a warning, though they share a set" with scenarios {
+  expected = """
+      control vs treated: compare within set 1 (2 vs 2 images)
+        session tracks the treatment
+          control: 2026-03-02 09:00
+          treated: 2026-03-04 09:00
+
+    Summary
+      GFP: 0 of 1 comparison flagged; groups differ in session
+    """
+  with_tool(() => {
+    write_file(
+      "in.csv",
+      fair.replace("t1,treated", "t1,control").replace("c2,control", "c2,treated"),
+    )
+    result = run()
+    expect result.exit_code == 1
+    expect result.stdout.contains(expected)
+  })
+}
+
+test "a flagged comparison is explained even if no one setting tracks the treatment"
+    with scenarios {
+  crossed = """
+    image,group,channel,date,gain,zoom
+    a,control,GFP,2026-03-02,1,1
+    b,control,GFP,2026-03-02,2,2
+    c,treated,GFP,2026-03-02,1,2
+    d,treated,GFP,2026-03-02,2,1
+    """
+  with_tool(() => {
+    write_file("in.csv", crossed)
+    expect run().stdout.contains("set 1 and set 2, which differ in\n      zoom: 1 vs 2\n")
+  })
+}
+
 test "an image that lacks data is a warning, and its name can't disturb the terminal"
     with scenarios {
   with_tool(() => {

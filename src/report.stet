@@ -7,6 +7,7 @@ import ./experiment { Experiment }
 import ./factors { Factor }
 import ./findings { Findings }
 import ./span
+import ./strays
 
 const page_width = 100
 
@@ -49,13 +50,17 @@ fn summary(found: Findings) -> Text {
   flagged = found.comparisons.count(each => each.is_flagged())
   made = found.comparisons.size.with_noun("comparison", "comparisons")
   var parts: List<Text> = ["{flagged} of {made} flagged"]
+  tracked = Set.of(
+    found.comparisons.flat_map(pair => pair.tracked.map(each => each.factor.name(found.columns)))
+  )
   stray_count = found.strays.sum(each => found.sets[each.set].shots.size)
   if stray_count > 0 {
     parts.push(stray_count.with_noun("stray image", "stray images"))
   }
 
   if found.lacking.size > 0 { parts.push("{images(found.lacking.size)} lacking data") }
-  parts.join(", ")
+  counts = parts.join(", ")
+  if tracked.size == 0 { counts } else { "{counts}; groups differ in {tracked.keys().join(", ")}" }
 }
 
 fn images(count: Int) -> Text { count.with_noun("image", "images") }
@@ -148,6 +153,11 @@ fn Page.comparisons(edit self, study: Experiment, found: Findings) {
   connected = groups.group_by(group => clusters[group]).map((_, members) => members.join(" + "))
   @heading(1, "Groups that the sets connect: {connected.join(" | ")}")
 
+  by_group = found.sets
+    .flat_map(set => set.shots)
+    .sorted_by(shot => shot.taken.start)
+    .group_by(shot => shot.group)
+  main_sets = strays.main_sets(found.sets)
   for pair in found.comparisons {
     @heading(1, "{pair.first} vs {pair.second}: {verdict(pair, found)}")
     if pair.is_flagged() and clusters[pair.first] == clusters[pair.second] {
@@ -155,9 +165,25 @@ fn Page.comparisons(edit self, study: Experiment, found: Findings) {
     }
 
     for group in [pair.first, pair.second] {
-      if not found.sets.any(set => set.counts.has(group)) {
-        @line(2, "Every image of {group} lacks data.")
+      if not by_group.has(group) { @line(2, "Every image of {group} lacks data.") }
+    }
+
+    for each in pair.tracked {
+      partly = if each.extent is :partly { "partly " } else { "" }
+      @line(2, "{each.factor.name(found.columns)} {partly}tracks the treatment")
+      for group in [pair.first, pair.second] {
+        @line(3, "{group}: {values(each.factor, by_group[group], study, found)}")
       }
+    }
+
+    // Groups can miss each other through a mix of factors, none of which parts them by itself.
+    is_unexplained = pair.is_flagged()
+      and not pair.tracked.any(each => each.extent is :wholly and each.factor is not :session)
+    if is_unexplained
+        and main_sets.get(pair.first) is some(ours)
+        and main_sets.get(pair.second) is some(theirs) {
+      @line(2, "Their main sets are {set_name(ours)} and {set_name(theirs)}, which differ in")
+      @differences(3, ours, theirs, study, found)
     }
   }
 }
