@@ -1,7 +1,8 @@
 // Brings the three inputs together.
+import ./counter
 import ./groups { Assignments }
 import ./records { Record }
-import ./service { ServiceLog }
+import ./service { Event, ServiceLog }
 import ./sheet { InputError }
 import ./span
 
@@ -13,14 +14,15 @@ pub data Experiment {
   channels: Set<Text>,  // all in which an image that has a group was taken
   records: List<Record>,
   assignments: Assignments,
-  log: ServiceLog,
+  log: ServiceLog,  // with the unlogged changes added
+  unlogged_changes: List<Event>,
   session_starts: List<Moment>,
 }
 
 pub fn Experiment.new(
   take all_records: List<Record>,
   take assignments: Assignments,
-  take log: ServiceLog,
+  log: ServiceLog,
 ) -> Experiment {
   claim if succeeds {
     every record in old all_records { result.images.has(record.image) }
@@ -28,6 +30,14 @@ pub fn Experiment.new(
 
   claim if succeeds {
     every image, _ in (old assignments).by_image { result.images.has(image) }
+  }
+
+  claim if succeeds {
+    every event in log.events { result.log.events.has(event) }
+  }
+
+  claim if succeeds {
+    every event in result.unlogged_changes { result.log.events.has(event) }
   }
 
   var images = Set.of(assignments.by_image.keys()), channels = Set<Text>(), times = List<Moment>()
@@ -45,8 +55,16 @@ pub fn Experiment.new(
     }
   }
 
-  session_starts = starts_of_sessions(times.sorted())
-  Experiment { images, channels, records: all_records, assignments, log, session_starts }
+  unlogged_changes = counter.unlogged_changes(all_records, log)
+  Experiment {
+    images,
+    channels,
+    records: all_records,
+    assignments,
+    log: ServiceLog(log.events + unlogged_changes),
+    unlogged_changes,
+    session_starts: starts_of_sessions(times.sorted()),
+  }
 }
 
 fn starts_of_sessions(times: [Moment]) -> List<Moment> {

@@ -129,6 +129,17 @@ test "a flagged comparison is explained even if no one setting tracks the treatm
   })
 }
 
+test "a lamp change that nobody logged still divides the images" with scenarios {
+  with_tool(() => {
+    write_file("in.csv", fair.replace("130.5", "0.5"))
+    report_text = run("--lamp-hours 1000").stdout
+    expect report_text.starts_with(
+      "The lamp's counter went back between 2026-03-04 09:00 and 2026-03-04 09:30."
+    )
+    expect report_text.contains("t2 (treated): in set 2, apart from set 1")
+  })
+}
+
 test "an image that lacks data is a warning, and its name can't disturb the terminal"
     with scenarios {
   with_tool(() => {

@@ -31,6 +31,13 @@ fn Page.heading(edit self, depth: Size, title: Str) {
 
 pub fn write(study: Experiment, channels: [Findings]) -> Text {
   var page = Page {}
+  for change in study.unlogged_changes {
+    page.line(
+      0,
+      "The lamp's counter went back {change.date}. That counts as a lamp change, though the log has none there.",
+    )
+  }
+
   for found in channels {
     page.heading(0, "Channel {found.channel}")
     page.sets(study, found)
