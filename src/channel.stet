@@ -25,6 +25,19 @@ pub type Lack =
   | unreadable(column: Text, cell: Text)
   | during_event(name: Text)
 
+pub fn Lack.text(self) -> Text {
+  match self {
+    :no_group => "not assigned to a group"
+    :no_record => "no record in this channel"
+    :records_disagree => "two records that disagree"
+    :no_settings => "no settings recorded"
+    :missing(column) => "no {column} recorded"
+    :unreadable("time", cell) => "can't read the time \"{cell}\" ({span.expected_form})"
+    :unreadable(column, cell) => "can't read the {column} \"{cell}\""
+    :during_event(event) => "could have been taken before or after {event}"
+  }
+}
+
 pub data Lacking { image: Text, reason: Lack }
 
 // What's recorded for any of the groups' images in a channel is needed for all of them. So a column

@@ -7,6 +7,7 @@ import system
 import ./experiment { Experiment }
 import ./findings { Criteria, Findings }
 import ./groups
+import ./listing
 import ./records
 import ./report
 import ./service
@@ -29,6 +30,7 @@ data Options {
   lamp_hours: AgeLimit = 50,  // how far lamp_hours may vary within a set
   lamp_days: AgeLimit = 30,  // how many days a set may span, if lamp_hours isn't recorded
   split_sessions: Bool,  // never put two sessions in one set
+  csv: Bool,  // list each image's set as CSV, in place of the report
 }
 
 Options is cli.Cli {
@@ -76,7 +78,7 @@ fn main() -> u8 {
   }
 
   channels = findings.check(study, criteria)
-  output = report.write(study, channels)
+  output = if options.csv { listing.write(study, channels) } else { report.write(study, channels) }
   io.with_stdout(add => add(output)) catch e {
     return report_error(3, "the output is incomplete: {e.text()}")
   }

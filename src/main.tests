@@ -150,6 +150,26 @@ test "an image that lacks data is a warning, and its name can't disturb the term
   })
 }
 
+test "--csv lists each image's set, or what it lacks" with scenarios {
+  expected = """
+    image,channel,group,set,problem
+    c1,GFP,control,1,
+    t1,GFP,treated,1,
+    c2,GFP,control,1,
+    t2,GFP,treated,1,
+    "t,3",GFP,treated,2,stray
+    x,GFP,,,not assigned to a group
+
+    """
+  with_tool(() => {
+    write_file(
+      "in.csv",
+      "{fair}\n\"t,3\",treated,GFP,2026-03-05,250,131\nx,,GFP,2026-03-05,1,131\n",
+    )
+    expect run("--csv") == CommandResult { exit_code: 1, stdout: expected }
+  })
+}
+
 test "a mistake in the input exits with 2, and prints no report" with scenarios {
   with_tool(() => {
     expect run("more.csv")

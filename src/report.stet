@@ -1,12 +1,11 @@
 // Puts the findings into words.
 import printf
 import unicode/wrapping
-import ./channel { Lack, Shot }
+import ./channel { Shot }
 import ./comparisons { Comparison }
 import ./experiment { Experiment }
 import ./factors { Factor }
 import ./findings { Findings }
-import ./span
 import ./strays
 
 const page_width = 100
@@ -106,21 +105,8 @@ fn Page.lacking(edit self, found: Findings) {
   if found.lacking.is_empty() { return }
 
   @heading(1, "Lacking data")
-  for reason, lacking in found.lacking.group_by(each => explain(each.reason)) {
+  for reason, lacking in found.lacking.group_by(each => each.reason.text()) {
     @line(2, "{reason}: {lacking.map(each => each.image).join(", ")}")
-  }
-}
-
-fn explain(reason: Lack) -> Text {
-  match reason {
-    :no_group => "not assigned to a group"
-    :no_record => "no record in this channel"
-    :records_disagree => "two records that disagree"
-    :no_settings => "no settings recorded"
-    :missing(column) => "no {column} recorded"
-    :unreadable("time", cell) => "can't read the time \"{cell}\" ({span.expected_form})"
-    :unreadable(column, cell) => "can't read the {column} \"{cell}\""
-    :during_event(event) => "could have been taken before or after {event}"
   }
 }
 
