@@ -46,9 +46,15 @@ pub data Columns { settings: List<Text>, has_session: Bool, has_lamp_counter: Bo
 
 pub data Channel { name: Text, columns: Columns, shots: List<Shot>, lacking: List<Lacking> }
 
+// The image is wholly after the events before its period, and wholly before the rest.
 pub spec fn is_placed_in_time(shot: Shot, log: ServiceLog) -> Bool {
-  shot.period == log.period(shot.taken)
-    and every event in log.events { not event.during.overlaps(shot.taken) }
+  every index, event in log.events {
+    if index < shot.period {
+      event.during.is_before(shot.taken)
+    } else {
+      shot.taken.is_before(event.during)
+    }
+  }
 }
 
 pub fn Channel.of(study: Experiment, name: Str) -> Channel {

@@ -1,11 +1,10 @@
 // Runs the whole check on an experiment. The claims here are the rules in NOTES.md.
-import ./channel { Channel, Columns, Lacking, Shot, is_placed_in_time }
+import ./channel { Channel, Columns, Lacking, Shot }
 import ./comparisons { Comparison, is_made_if_wanted, share_a_set }
 import ./experiment { Experiment }
 import ./factors
-import ./service { Event, ServiceLog }
+import ./service { Event }
 import ./sets { AgeSpread, ImageSet, Tolerance, are_comparable, times_placed }
-import ./span { Span }
 import ./strays { Strays }
 import ./tracking { Tracker }
 
@@ -85,14 +84,6 @@ fn check_channel(study: Experiment, name: Str, criteria: Criteria) -> Findings {
   }
 
   image_sets = sets.divide(shots, tolerance)
-  prove every a in shots, b in shots {
-    if a.period == b.period {
-      every event in study.log.events { are_on_one_side(a, b, event) }
-    }
-  } by {
-    one_period_is_one_side(study.log, a, b)
-  }
-
   tracker = Tracker(shots, factors.all_in(columns), tolerance)
   Findings {
     channel: name,
@@ -105,28 +96,4 @@ fn check_channel(study: Experiment, name: Str, criteria: Criteria) -> Findings {
       image_sets, study.assignments.names, criteria.control, tracker,
     ),
   }
-}
-
-// An event between two images counts toward the later one's period, and not the earlier one's.
-proof fn one_period_is_one_side(log: ServiceLog, a: Shot, b: Shot) {
-  require is_placed_in_time(a, log), is_placed_in_time(b, log)
-  claim if a.period == b.period {
-    every event in log.events { are_on_one_side(a, b, event) }
-  }
-
-  more_come_before(log.events, a.taken, b.taken)
-  more_come_before(log.events, b.taken, a.taken)
-}
-
-proof fn more_come_before(events: [Event], early: Span, late: Span) {
-  spec before_early = events.count(event => event.during.is_before(early))
-  spec before_late = events.count(event => event.during.is_before(late))
-  claim if early.start <= late.start { before_early <= before_late }
-  claim if early.start <= late.start and before_early == before_late {
-    every event in events {
-      event.during.is_before(early) == event.during.is_before(late)
-    }
-  }
-
-  if events.size > 0 { more_come_before(events[..events.size - 1], early, late) }
 }

@@ -5,13 +5,34 @@ import ./span { Span }
 
 pub data Event { during: Span, date: Text, description: Text, is_lamp_change: Bool }
 
-// The events are in the order in which they end.
-pub type ServiceLog { pub readonly events: List<Event> }
+// The events are in the order in which they end. A counter that jumps about can add one for every
+// other image, so they're searched by halves. For that, `earliest_starts[i]` is the earliest start
+// among the events from i on.
+pub type ServiceLog { pub readonly events: List<Event>, earliest_starts: List<Moment> }
+  claim every j in 0..@events.size, i in 0..j { @events[i].during.end <= @events[j].during.end }
+  claim @earliest_starts.size == @events.size
+  claim every i in 0..@events.size, j in i..@events.size {
+    @earliest_starts[i] <= @events[j].during.start
+  }
 
-pub fn ServiceLog.new(events: [Event]) -> ServiceLog {
-  claim is_permutation(result.events, events)
+pub fn ServiceLog.new(unsorted: [Event]) -> ServiceLog {
+  claim is_permutation(result.events, unsorted)
 
-  ServiceLog { events: events.sorted_by(event => event.during.end) }
+  events = unsorted.sorted_by(event => event.during.end)
+  var earliest_starts = events.map(event => event.during.start)
+  for index in reverse 0..events.size {
+    invariant earliest_starts.size == events.size
+    invariant every i in 0..index { earliest_starts[i] == events[i].during.start }
+    invariant every i in index..events.size, j in i..events.size {
+      earliest_starts[i] <= events[j].during.start
+    }
+
+    if index + 1 < events.size {
+      earliest_starts[index] = min(earliest_starts[index], earliest_starts[index + 1])
+    }
+  }
+
+  ServiceLog { events, earliest_starts }
 }
 
 const lamp_words = ["lamp", "bulb", "burner"]
@@ -51,12 +72,17 @@ pub fn read(log: Sheet) -> ServiceLog {
 pub fn ServiceLog.event_during(self, taken: Span) -> Event? {
   claim (result is none) == every event in @events { not event.during.overlaps(taken) }
 
-  @events.first_where(event => event.during.overlaps(taken))
+  next = @period(taken)
+  if next == @events.size or taken.end <= @earliest_starts[next] { return none }
+  @events[next..].first_where(event => event.during.overlaps(taken))
 }
 
 // A period is numbered by how many events came before it.
 pub fn ServiceLog.period(self, taken: Span) -> Int {
-  @events.count(event => event.during.is_before(taken))
+  claim 0 <= result <= @events.size
+  claim every index, event in @events { event.during.is_before(taken) == (index < result) }
+
+  @events.partition_point(event => event.during.is_before(taken))
 }
 
 pub fn ServiceLog.period_name(self, period: Int) -> Text {
@@ -68,6 +94,6 @@ pub fn Event.name(self) -> Text { "\"{@description}\" ({@date})" }
 
 // Returns when the lamp that was in use then had been put in, if the log goes back that far.
 pub fn ServiceLog.lamp_installed(self, taken: Span) -> Moment? {
-  change = try @events.last_where(event => event.is_lamp_change and event.during.is_before(taken))
+  change = try @events[..@period(taken)].last_where(event => event.is_lamp_change)
   change.during.start
 }

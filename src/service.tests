@@ -21,6 +21,11 @@ test "an event with only a date covers its whole day" {
   expect log.event_during(at(each("2026-03-08 23:59:59", "2026-03-10"))) is none
 }
 
+test "a long event is found behind shorter ones" {
+  log = log_of("2026-03-09,lamp change\n2026-03-09 15:00,stage oiled\n")
+  expect log.event_during(at("2026-03-09 10:00"))?.description == "lamp change"
+}
+
 test "a lamp change divides time however it's worded" {
   wording = each("LAMP", "new bulb", "HBO 100 getauscht", "note: lamp replaced", "notebook PC")
   expect log_of("2026-03-09,{wording}\n").period(at("2026-03-10")) == 1

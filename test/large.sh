@@ -1,0 +1,34 @@
+#!/bin/sh
+# Runs the built program on 50,000 images in three channels, which is far more than one student takes.
+set -eu
+
+# Images are a second apart. With "jumpy", the lamp's counter goes back at every other one.
+write_records() {
+  awk -v counter="$1" 'BEGIN {
+    print "image,group,channel,time,exposure,gain,lamp_hours"
+    for (i = 0; i < 50000; i++) {
+      time = sprintf("2026-03-02 %02d:%02d:%02d", i / 3600, i / 60 % 60, i % 60)
+      hours = counter == "jumpy" ? i % 2 : int(i / 100)
+      for (c = 0; c < 3; c++) print "i" i ",g" i % 4 ",c" c "," time ",200," i % 3 "," hours
+    }
+  }' > records.csv
+}
+
+# Checks the exit code, and that the listing has one row for each image and channel.
+check() {
+  code=0
+  "$PROGRAM" records.csv --groups records.csv --log log.csv --csv > listing.csv || code=$?
+  [ "$code" = "$1" ]
+  [ "$(wc -l < listing.csv)" -eq 150001 ]
+  [ "$(cut -d, -f1,2 listing.csv | sort -u | wc -l)" -eq 150001 ]
+}
+
+echo 'date,event' > log.csv
+
+write_records steady
+check 0
+"$PROGRAM" records.csv --groups records.csv --log log.csv > report
+grep -q 'c2: no warnings' report
+
+write_records jumpy
+check 1
