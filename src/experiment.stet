@@ -13,6 +13,7 @@ pub data Experiment {
   images: Set<Text>,    // all that the groups or the records name
   channels: Set<Text>,  // all in which an image that has a group was taken
   records: List<Record>,
+  setting_columns: List<Text>,
   assignments: Assignments,
   log: ServiceLog,  // with the unlogged changes added
   unlogged_changes: List<Event>,
@@ -21,6 +22,7 @@ pub data Experiment {
 
 pub fn Experiment.new(
   take all_records: List<Record>,
+  take setting_columns: List<Text>,
   take assignments: Assignments,
   log: ServiceLog,
 ) -> Experiment {
@@ -60,6 +62,7 @@ pub fn Experiment.new(
     images,
     channels,
     records: all_records,
+    setting_columns,
     assignments,
     log: ServiceLog(log.events + unlogged_changes),
     unlogged_changes,

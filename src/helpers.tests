@@ -16,7 +16,12 @@ pub fn sheet_of(text: Str) -> Sheet { sheet.parse("in.csv", text) }
 pub fn experiment_of(table_text: Str, events: Str = "") -> Experiment {
   source = sheet_of(table_text)
   log = service.read(sheet_of("date,event\n{events}"))
-  Experiment(records.read([source], []), groups.read(source), log)
+  Experiment(
+    records.read([source], []),
+    records.setting_columns([source], []),
+    groups.read(source),
+    log,
+  )
 }
 
 // Makes an image with one setting, in a session that's named after its lamp's age in whole days.

@@ -26,7 +26,7 @@ data Options {
   groups: cli.File,  // CSV with the columns image and group
   log: cli.File,  // the service log, as CSV with the columns date and event
   control: Text?,  // compare each group with this one only
-  ignore: List<Text>,  // a column that doesn't affect brightness (may be repeated)
+  ignore: List<Text>,  // a column that doesn't affect brightness
   lamp_hours: AgeLimit = 50,  // how far lamp_hours may vary within a set
   lamp_days: AgeLimit = 30,  // how many days a set may span, if lamp_hours isn't recorded
   split_sessions: Bool,  // never put two sessions in one set
@@ -52,8 +52,10 @@ fn read_experiment(options: Options) -> Experiment {
     fail InputError { message: "--control: there's no group called {name}" }
   }
 
+  sheets = options.records.map(file => read_sheet(file))
   Experiment(
-    records.read(options.records.map(file => read_sheet(file)), options.ignore),
+    records.read(sheets, options.ignore),
+    records.setting_columns(sheets, options.ignore),
     assignments,
     service.read(read_sheet(options.log)),
   )

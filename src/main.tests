@@ -150,6 +150,18 @@ test "an image that lacks data is a warning, and its name can't disturb the term
   })
 }
 
+test "a setting that's blank throughout a channel is named" with scenarios {
+  with_tool(() => {
+    write_file(
+      "in.csv",
+      "image,group,channel,date,gain,laser\na,x,DIC,2026-03-02,1,\nb,y,DIC,2026-03-02,1,NA",
+    )
+    expect run().exit_code == 0
+    expect run().stdout.contains("  Never recorded here, so not compared: laser\n")
+    expect not run("--ignore laser").stdout.contains("laser")
+  })
+}
+
 test "--csv lists each image's set, or what it lacks" with scenarios {
   expected = """
     image,channel,group,set,problem

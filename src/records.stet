@@ -23,6 +23,13 @@ pub fn read(sheets: [Sheet], ignored: [Text]) -> List<Record> {
   sheets.flat_map(each => read_sheet(each, skipped))
 }
 
+// Names every setting that has a column, even one that's blank throughout.
+pub fn setting_columns(sheets: [Sheet], ignored: [Text]) -> List<Text> {
+  skipped = ignored.map(name => sheet.heading_key(name)) + ["", session_column, lamp_column]
+  headings = Set.of(sheets.flat_map(each => each.headings)).keys()
+  headings.filter(heading => not label_columns.has(heading) and not skipped.has(heading))
+}
+
 fn read_sheet(source: Sheet, skipped: [Text]) -> List<Record> {
   image_column = source.column("image")
   channel_column = source.column("channel")

@@ -87,6 +87,10 @@ fn Page.sets(edit self, study: Experiment, found: Findings) {
   }
 
   @line(1, "Lamp age {source}, and may vary by {limit} in a set.")
+  blank = study.setting_columns.filter(name => not columns.settings.has(name))
+  if blank.size > 0 {
+    @line(1, "Never recorded here, so not compared: {blank.join(", ")}")
+  }
 
   for index, set in found.sets {
     @heading(1, "Set {index + 1}")
