@@ -82,10 +82,26 @@ pub fn Channel.of(study: Experiment, name: Str) -> Channel {
 }
 
 fn columns_of(study: Experiment, channel: Str) -> Columns {
+  // No setting that's recorded for one of the groups' images is left out of the comparison.
+  claim every record in study.records {
+    if record.channel == channel and study.assignments.group_of(record.image) is not none {
+      every heading, _ in record.values {
+        heading == session_column or heading == lamp_column or result.settings.has(heading)
+      }
+    }
+  }
+
   var recorded = Set<Text>()
-  for record in study.records {
-    if record.channel != channel or study.assignments.group_of(record.image) is none { continue }
-    for heading, _ in record.values { recorded.add(heading) }
+  counted = study.records.filter(record => {
+    record.channel == channel and study.assignments.group_of(record.image) is not none
+  })
+
+  for index, record in counted {
+    invariant every done in counted[..index] {
+      every heading, _ in done.values { recorded.has(heading) }
+    }
+
+    recorded.extend(record.values.keys())
   }
 
   Columns {

@@ -38,10 +38,14 @@ spec fn are_on_one_side(a: Shot, b: Shot, event: Event) -> Bool {
 }
 
 pub fn check(study: Experiment, criteria: Criteria) -> List<Findings> {
-  study.channels.map(name => check_channel(study, name, criteria))
+  claim result.map(found => found.channel) == study.channels.keys()
+
+  study.channels.keys().map(name => check_channel(study, name, criteria))
 }
 
 fn check_channel(study: Experiment, name: Str, criteria: Criteria) -> Findings {
+  claim result.channel == name
+
   // Images taken on opposite sides of a lamp change, or any other service, never share a set.
   claim every set in result.sets {
     every a in set.shots {

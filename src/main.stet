@@ -62,6 +62,12 @@ fn read_experiment(options: Options) -> Experiment {
 }
 
 fn exit_code(channels: [Findings]) -> u8 {
+  claim (result == 0) == every found in channels {
+    found.lacking.size == 0
+      and found.strays.size == 0
+      and every each in found.comparisons { each.shared_sets.size > 0 and each.tracked.size == 0 }
+  }
+
   if channels.any(found => found.has_warnings()) { 1 } else { 0 }
 }
 
