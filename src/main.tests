@@ -209,3 +209,17 @@ test "a reader that goes away ends the tool with 141" with scenarios {
     expect process.wait_for_exit(1m) == 141
   })
 }
+
+// Changes one byte of the records or the log, or cuts the file off there.
+test "damaged input never crashes the checker" (position: u16, new_byte: u8?, is_log: Bool)
+    with scenarios {
+  var input = copy (if is_log { "date,event\n2026-03-03 09:15,new lamp\n" } else { fair }).bytes
+  index = Int(position) % input.size
+  if new_byte is some(byte) { input[index] = byte } else { input.truncate(index) }
+  with_tool(() => {
+    write_file(if is_log { "log.csv" } else { "in.csv" }, input)
+    result = run()
+    expect result.exit_code <= 2
+    expect result.stdout.contains("Summary") == (result.exit_code < 2)
+  })
+}
