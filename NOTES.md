@@ -20,3 +20,34 @@
    never counts as a match.
 5. I'm warned when my groups have no setting, session or lamp age in common.
 6. The checker never exits with 0 when it has something to warn me about.
+
+## Other rules
+- Names of images, groups and channels match exactly, so `Aa` and `aa` are two groups. Headings
+  ignore case, and a space in one is the same as an underscore.
+- Settings match exactly, apart from zeros at the end of a decimal, so 200.0 is 200.
+- In the records, a blank, `?`, `NA`, `N/A`, `#N/A`, `NaN`, `null` or `unknown` is a missing value.
+  `none` is a real one. Among the groups only a blank is missing, since NA can be a treatment.
+- A setting that none of the groups' images has in a channel isn't compared there, and the report
+  says so. If that leaves no setting, every image lacks data in that channel.
+- The channels are those in which an image that has a group was taken. Other images are listed as
+  lacking a group, and only their lamp counter is used.
+- A record that's repeated counts once. If two for one image and channel differ, it lacks data.
+- An image whose time or lamp hours can't be read lacks data. These stop the check instead: a log
+  entry that can't be dated, a blank image, channel or event, values under no heading, an image in
+  two groups, fewer than two groups, and groups none of whose images has a record.
+- A time stands for its whole last unit: a day, a minute or a second.
+- Without a `session` column, a pause of over 4 hours between the groups' images begins a session.
+- Without `lamp_hours`, lamp age is the days since the last lamp change, or since the first image if
+  the log has none before it.
+- An event is a lamp change if it's just "lamp", "bulb" or "burner", or has one of those along with
+  a form of change, replace, new, swap or install. That holds even for a note.
+- A counter that goes back by any amount, with no lamp change logged there, counts as one in every
+  channel. The report mentions it, but by itself it isn't a warning.
+- Where lamp age drifts past the limit, the closest images are joined first, so that the sets are
+  cut at wide gaps. Two images within the limit can therefore be in different sets.
+- A group's main set has the most of its images among the sets that it shares with another group,
+  or among all of its sets if it shares none. A tie goes to the earlier set.
+- Only images that are in a set count toward what tracks the treatment. Two lamp ages match there if
+  they're within the limit.
+- One image of each group in a set is enough for a fair basis. The verdict gives the numbers.
+- `--csv` writes names exactly, and doesn't guard against a spreadsheet reading one as a formula.

@@ -1,5 +1,5 @@
 #!/bin/sh
-# Runs the built program on 50,000 images in three channels, which is far more than one student takes.
+# Runs the built program on 50,000 images in three channels, far more than one student takes.
 set -eu
 
 # Images are a second apart. With "jumpy", the lamp's counter goes back at every other one.
