@@ -45,16 +45,10 @@ pub fn compare_all(
 
   var comparisons = List<Comparison>()
   for index, second in groups {
-    invariant every j in 0..index, i in 0..j {
-      is_made_if_wanted(comparisons, groups[i], groups[j], control)
-    }
-
-    for done, first in groups[..index] {
+    for first in groups[..index] {
       invariant every j in 0..index, i in 0..j {
         is_made_if_wanted(comparisons, groups[i], groups[j], control)
       }
-
-      invariant every i in 0..done { is_made_if_wanted(comparisons, groups[i], second, control) }
 
       if control is none or control == first or control == second {
         comparisons.push(compare(sets, first, second, tracker))

@@ -21,7 +21,6 @@ pub fn ServiceLog.new(unsorted: [Event]) -> ServiceLog {
   events = unsorted.sorted_by(event => event.during.end)
   var earliest_starts = events.map(event => event.during.start)
   for index in reverse 0..events.size {
-    invariant earliest_starts.size == events.size
     invariant every i in 0..index { earliest_starts[i] == events[i].during.start }
     invariant every i in index..events.size, j in i..events.size {
       earliest_starts[i] <= events[j].during.start
