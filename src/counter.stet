@@ -4,7 +4,7 @@ import ./records { Record }
 import ./service { Event, ServiceLog }
 import ./span { Span }
 
-data Reading { taken: Span, time: Text, hours: Duration }
+data Reading { channel: Text, taken: Span, time: Text, hours: Duration }
 
 // The lamp was changed at some time between these two readings.
 data Drop { before: Reading, after: Reading }
@@ -12,8 +12,8 @@ data Drop { before: Reading, after: Reading }
 // Other people's records count too. Each channel is followed by itself, since it may have a light
 // source of its own, but a change that's found divides the images in all of them.
 pub fn unlogged_changes(all_records: [Record], log: ServiceLog) -> List<Event> {
-  drops = readings_by_channel(all_records).values().flat_map(readings => drops_in(readings))
-  merged(drops.filter(each => not is_logged(each, log))).map(each => Event {
+  drops = runs_of(all_records, log).flat_map(run => drops_in(run))
+  merged(drops).map(each => Event {
     during: Span { start: each.before.taken.end, end: each.after.taken.start },
     date: "between {each.before.time} and {each.after.time}",
     description: "unlogged lamp change",
@@ -21,24 +21,50 @@ pub fn unlogged_changes(all_records: [Record], log: ServiceLog) -> List<Event> {
   })
 }
 
-fn drops_in(readings: [Reading]) -> List<Drop> {
-  readings.filter_map(after => {
-    earlier_count = readings.partition_point(other => other.taken.is_before(after.taken))
-    before = try readings[..earlier_count].last()
-    if before.hours > after.hours { Drop { before, after } } else { none }
-  })
+fn reading_of(record: Record) -> Reading? {
+  taken = try span.parse(record.time)
+  Reading { channel: record.channel, taken, time: record.time, hours: try record.lamp_hours() }
 }
 
-fn is_logged(found: Drop, log: ServiceLog) -> Bool {
-  around = Span { start: found.before.taken.start, end: found.after.taken.end }
-  log.events.any(event => event.is_lamp_change and event.during.overlaps(around))
+// A run has the readings that the log says are all of one lamp, in the order in which they end. A
+// reading that could be on either side of a logged change is in none.
+fn runs_of(all_records: [Record], log: ServiceLog) -> List<List<Reading>> {
+  lamp_log = ServiceLog(log.events.filter(event => event.is_lamp_change))
+  all_records
+    .filter_map(record => reading_of(record))
+    .filter(each => lamp_log.event_during(each.taken) is none)
+    .group_by(each => (each.channel, lamp_log.period(each.taken)))
+    .values()
+    .map(run => run.sorted_by(each => (each.taken.end, each.hours)))
+}
+
+// Pairs each reading with the last higher one that's wholly before it. That needn't be its
+// neighbor, since a reading with only a date has no order against the others of its day.
+fn drops_in(run: [Reading]) -> List<Drop> {
+  var links = List<Int>(), drops = List<Drop>()
+  for after in run {
+    earlier_count = run.partition_point(other => other.taken.is_before(after.taken))
+    at = last_higher(run, links, earlier_count, after.hours)
+    if at >= 0 { drops.push(Drop { before: run[at], after }) }
+    links.push(last_higher(run, links, links.size, after.hours))
+  }
+
+  drops
+}
+
+// Returns the position of the last of the first `count` readings that's above `hours`, or -1.
+// `links[i]` is that position for reading i itself, so following it skips those that are no higher.
+fn last_higher(run: [Reading], links: [Int], count: Int, hours: Duration) -> Int {
+  var at = count - 1
+  while at >= 0 and run[at].hours <= hours { at = links[at] }
+  at
 }
 
 // Drops that overlap are one change, which came in the time that they have in common. Otherwise an
 // image's second channel, taken seconds after its first, would seem to fall within the change.
 fn merged(drops: [Drop]) -> List<Drop> {
   var changes = List<Drop>()
-  for each in drops.sorted_by(each => each.after.taken.start) {
+  for each in drops.sorted_by(each => each.rank()) {
     last = changes.size - 1
     if last < 0 or not each.before.taken.is_before(changes[last].after.taken) {
       changes.push(each)
@@ -50,16 +76,7 @@ fn merged(drops: [Drop]) -> List<Drop> {
   changes
 }
 
-// Each channel's readings are in the order in which they end.
-fn readings_by_channel(all_records: [Record]) -> Map<Text, List<Reading>> {
-  var by_channel = Map<Text, List<Reading>>()
-  for record in all_records {
-    taken = span.parse(record.time) else continue
-    hours = record.lamp_hours() else continue
-    by_channel.get_or_insert(record.channel, []).push(Reading { taken, time: record.time, hours })
-  }
-
-  for _, edit readings in by_channel { readings.sort_by(each => (each.taken.end, each.hours)) }
-
-  by_channel
+// Of drops that end together, the shortest and then the deepest says most about the change.
+fn Drop.rank(self) -> (Moment, Duration, Duration) {
+  (@after.taken.start, @after.taken.start - @before.taken.end, @after.hours)
 }

@@ -37,3 +37,18 @@ test "readings that have no order, or are from different channels, show nothing"
   expect changes(["GFP,2026-03-02,21", "GFP,2026-03-02 09:00,20"]).is_empty()
   expect changes(["GFP,2026-03-02,900", "DAPI,2026-03-03,20", "GFP,2026-03-04,900"]).is_empty()
 }
+
+test "a reading that has only a date doesn't hide a drop" {
+  rows = ["GFP,2026-03-02 09:00,20", "GFP,2026-03-02,1", "GFP,2026-03-03,2"]
+  expect changes(rows) == ["between 2026-03-02 09:00 and 2026-03-03"]
+}
+
+test "a logged change explains only the drops that it could be within" {
+  rows = ["GFP,2026-03-02 09:00,20", "GFP,2026-03-02,25", "GFP,2026-03-03,2"]
+  expect changes(rows, "2026-03-02 08:00,new lamp") == ["between 2026-03-02 09:00 and 2026-03-03"]
+}
+
+test "a new lamp's later readings are no further change" {
+  rows = ["GFP,2026-03-02,9", "GFP,2026-03-03,30", "GFP,2026-03-04,1", "GFP,2026-03-05,20"]
+  expect changes(rows) == ["between 2026-03-03 and 2026-03-04"]
+}

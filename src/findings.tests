@@ -1,4 +1,4 @@
-import ./helpers { experiment_of }
+import ./helpers { When, experiment_of }
 
 const usual = Criteria { lamp_hours: 50h, lamp_days: 720h, splits_sessions: false }
 
@@ -34,4 +34,33 @@ test "lamp age goes by the counter in a channel that has one, and by the calenda
     c,treated,DIC,2026-05-01,1,
     """)
   expect check(study, usual).map(each => set_names(each)) == [["a", "b c"], ["a b", "c"]]
+}
+
+type Hours = Int where 0 <= it <= 4
+
+// An image in one of two channels. One that isn't `ours` has no group.
+data Taken { when: When, is_red: Bool, hours: Hours, is_ours: Bool }
+
+test "two images never share a set if the later one has the lower counter" (
+  images: List<Taken>,
+  logged: (When, Bool)?,
+) {
+  var rows = "image,group,channel,time,gain,lamp_hours\nx,x,DIC,,1,\ny,y,DIC,,1,\n"
+  for index, each in images {
+    (group, channel) = (if each.is_ours { "x" } else { "" }, if each.is_red { "R" } else { "G" })
+    rows.add("{index},{group},{channel},{each.when.text()},1,{each.hours}\n")
+  }
+
+  entry = if logged is some((when, is_lamp)) {
+    "{when.text()},{if is_lamp { "new lamp" } else { "oiled" }}"
+  } else {
+    ""
+  }
+
+  for found in check(experiment_of(rows, entry), usual) {
+    for set in found.sets {
+      members = set.shots.map(shot => images[shot.image.to_int() else panic("it's numbered")])
+      expect members.all(a => members.all(b => not a.when.is_before(b.when) or a.hours <= b.hours))
+    }
+  }
 }

@@ -40,3 +40,25 @@ pub fn shot_with(image: Str, group: Str, gain: Int = 1, hours: Int = 0, period: 
 pub fn sets_of(shots: [Shot]) -> List<ImageSet> {
   sets.divide(shots, Tolerance { lamp_age: 50h, splits_sessions: false })
 }
+
+// Times of day to mix: of each length, and at both ends of the day. `from` and `to` are the seconds
+// since midnight that one stands for, so that a test can put times in order by itself.
+pub table Hour | text: Str   | from: Int | to: Int {
+  whole_day    | ""          | 0         | 86_400
+  first_minute | " 00:00"    | 0         | 60
+  nine         | " 09:00"    | 32_400    | 32_460
+  within_nine  | " 09:00:30" | 32_430    | 32_431
+  after_nine   | " 09:01"    | 32_460    | 32_520
+  last_minute  | " 23:59"    | 86_340    | 86_400
+  last_second  | " 23:59:59" | 86_399    | 86_400
+}
+
+type Day = Int where 1 <= it <= 3
+
+pub data When { day: Day, hour: Hour }
+
+pub fn When.text(self) -> Text { "2026-03-0{@day}{@hour.text}" }
+
+pub fn When.is_before(self, other: When) -> Bool {
+  @day < other.day or (@day == other.day and @hour.to <= other.hour.from)
+}
