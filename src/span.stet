@@ -14,7 +14,7 @@ pub fn Span.overlaps(self, other: Span) -> Bool {
 }
 
 // Reads a date, which may be followed by a space or a T, and then HH:MM or HH:MM:SS. The seconds
-// may have a fraction.
+// may have a fraction, which is dropped so that no second reaches into the next.
 pub fn parse(text: Str) -> Span? {
   (date_text, clock_text) = text.replace("T", " ").cut(' ')
   date = try time.Date.parse(date_text)
@@ -22,7 +22,8 @@ pub fn parse(text: Str) -> Span? {
 
   // Spreadsheets drop the zero from 09:30.
   clock = if written.find(':') == 1 { "0{written}" } else { "{written}" }
-  start = date.at(try time.TimeOfDay.parse(clock))
+  exact = try time.TimeOfDay.parse(clock)
+  start = date.at(time.TimeOfDay { ..exact, ms: 0 })
   lasting(start, if clock.size == "HH:MM".size { 1m } else { 1s })
 }
 

@@ -6,6 +6,11 @@ test "a time lasts as long as its last unit" {
   expect at("2026-03-09 14:30:59").end == at("2026-03-09 14:31").start
 }
 
+test "a fraction of a second doesn't hide which of two seconds came first" {
+  expect at("2026-03-09 14:30:00.9").is_before(at("2026-03-09 14:30:01.1"))
+  expect at("2026-03-08 23:59:59.5").is_before(at("2026-03-09"))
+}
+
 test "a day has no known order against a time within it" {
   expect at("2026-03-09").overlaps(at("2026-03-09 23:59:59.5"))
   expect at("2026-03-09").is_before(at("2026-03-10 00:00"))
