@@ -35,14 +35,17 @@
 - An image whose time or lamp hours can't be read lacks data. These stop the check instead: a log
   entry that can't be dated, a blank image, channel or event, values under no heading, an image in
   two groups, fewer than two groups, and groups none of whose images has a record.
-- A time stands for its whole last unit: a day, a minute or a second.
+- A time stands for its whole last unit: a day, a minute or a second. A fraction is dropped.
 - Without a `session` column, a pause of over 4 hours between the groups' images begins a session.
 - Without `lamp_hours`, lamp age is the days since the last lamp change, or since the first image if
   the log has none before it.
 - An event is a lamp change if it's just "lamp", "bulb" or "burner", or has one of those along with
   a form of change, replace, new, swap or install. That holds even for a note.
-- A counter that goes back by any amount, with no lamp change logged there, counts as one in every
-  channel. The report mentions it, but by itself it isn't a warning.
+- A counter that goes back by any amount, between any two readings of one channel, with no lamp
+  change logged there, counts as one in every channel. The report mentions it, but by itself it
+  isn't a warning. Drops that overlap in time are one change, in the time that they have in common.
+- Such a change is put in the gap between its two readings. If one has only a date, and that day has
+  a reading that fits the other lamp, the change covers the day too, and its images lack data.
 - Where lamp age drifts past the limit, the closest images are joined first, so that the sets are
   cut at wide gaps. Two images within the limit can therefore be in different sets.
 - A group's main set has the most of its images among the sets that it shares with another group,

@@ -12,13 +12,48 @@ data Drop { before: Reading, after: Reading }
 // Other people's records count too. Each channel is followed by itself, since it may have a light
 // source of its own, but a change that's found divides the images in all of them.
 pub fn unlogged_changes(all_records: [Record], log: ServiceLog) -> List<Event> {
-  drops = runs_of(all_records, log).flat_map(run => drops_in(run))
-  merged(drops).map(each => Event {
-    during: Span { start: each.before.taken.end, end: each.after.taken.start },
-    date: "between {each.before.time} and {each.after.time}",
+  var drops = List<Drop>(), mixed = Set<Span>()
+  for run in runs_of(all_records, log) {
+    found = drops_in(run)
+    mixed.extend(mixed_days(run, merged(found)))
+    drops.append(found)
+  }
+
+  merged(drops).map(change => event_of(change, mixed))
+}
+
+// The change is put in the gap between the two readings. If one has only a date, and both lamps may
+// have been in use on that day, the change covers the day too.
+fn event_of(change: Drop, mixed: Set<Span>) -> Event {
+  (before, after) = (change.before.taken, change.after.taken)
+  Event {
+    during: Span {
+      start: if mixed.has(before) { before.start } else { before.end },
+      end: if mixed.has(after) { after.end } else { after.start },
+    },
+    date: "between {change.before.time} and {change.after.time}",
     description: "unlogged lamp change",
     is_lamp_change: true,
-  })
+  }
+}
+
+// Returns the days, of those that the changes' readings are from, that also have a reading which
+// fits the other lamp.
+fn mixed_days(run: [Reading], changes: [Drop]) -> List<Span> {
+  var lowest = Map<Span, Duration>(), highest = Map<Span, Duration>(), days = List<Span>()
+  for each in run {
+    day = each.taken.day()
+    lowest[day] = min(lowest.get(day) else each.hours, each.hours)
+    highest[day] = max(highest.get(day) else each.hours, each.hours)
+  }
+
+  for change in changes {
+    (last_old, first_new) = (change.before.taken.day(), change.after.taken.day())
+    if lowest[last_old] <= change.after.hours { days.push(last_old) }
+    if highest[first_new] >= change.before.hours { days.push(first_new) }
+  }
+
+  days
 }
 
 fn reading_of(record: Record) -> Reading? {

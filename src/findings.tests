@@ -1,4 +1,4 @@
-import ./helpers { When, experiment_of }
+import ./helpers { When, at, experiment_of }
 
 const usual = Criteria { lamp_hours: 50h, lamp_days: 720h, splits_sessions: false }
 
@@ -63,4 +63,88 @@ test "two images never share a set if the later one has the lower counter" (
       expect members.all(a => members.all(b => not a.when.is_before(b.when) or a.hours <= b.hours))
     }
   }
+}
+
+test "the images of a day on which the lamp may have been changed are in no set" {
+  study = experiment_of("""
+    image,group,channel,date,gain,lamp_hours
+    a,control,GFP,2026-03-01,1,20
+    old_lamp,control,GFP,2026-03-02,1,21
+    new_lamp,treated,GFP,2026-03-02,1,1
+    b,treated,GFP,2026-03-03,1,2
+    """)
+  found = check(study, usual)[0]
+  expect set_names(found) == ["a", "b"]
+  expect found.lacking.map(each => each.image) == ["old_lamp", "new_lamp"]
+}
+
+// Changing a lamp takes more than a minute, so the images here are at least two minutes apart.
+table Pause | length: Duration {
+  short     | 2m + 1s
+  long      | 8h
+}
+
+table Precision | unit: Duration | size: Size {
+  day           | 24h            | 10
+  minute        | 1m             | 16
+  second        | 1s             | 19
+}
+
+// What really happened: a pause, in which the lamp burned for `burned` hours, and then an image.
+data Step { pause: Pause, burned: Hours, is_red: Bool, precision: Precision }
+data Truth { channel: Text, is_new_lamp: Bool, hours: Int, written: Text, from: Int, to: Int }
+
+fn history(old_lamp: [Step], new_lamp: [Step]) -> List<Truth> {
+  var now = at("2026-03-01").start, hours = 3, images = List<Truth>()
+  for index, step in old_lamp + new_lamp {
+    if index == old_lamp.size { hours = 0 }
+    now += step.pause.length
+    hours += step.burned
+    unit = step.precision.unit.seconds()
+    from = now.seconds() / unit * unit
+    images.push(Truth {
+      channel: if step.is_red { "R" } else { "G" },
+      is_new_lamp: index >= old_lamp.size,
+      hours,
+      written: "{now}".first_bytes(step.precision.size),
+      from,
+      to: from + unit,
+    })
+  }
+
+  images
+}
+
+// This knows when the lamp was really changed, and not how the checker looks for that.
+test "once a channel's counter shows an unlogged change, none of its sets has both lamps" (
+  old_lamp: List<Step>,
+  new_lamp: List<Step>,
+) {
+  images = history(old_lamp, new_lamp)
+  var rows = "image,group,channel,time,gain,lamp_hours\nx,x,DIC,,1,\ny,y,DIC,,1,\n"
+  for index, each in images {
+    rows.add("{index},x,{each.channel},{each.written},1,{each.hours}\n")
+  }
+
+  for found in check(experiment_of(rows), usual) {
+    ours = images.filter(each => each.channel == found.channel)
+    if not ours.any(a => ours.any(b => a.to <= b.from and a.hours > b.hours)) { continue }
+
+    for set in found.sets {
+      members = set.shots.map(shot => images[shot.image.to_int() else panic("it's numbered")])
+      expect members.all(each => each.is_new_lamp == members[0].is_new_lamp)
+    }
+  }
+}
+
+test "a day stays in doubt when another channel puts the change at its start" {
+  study = experiment_of("""
+    image,group,channel,time,gain,lamp_hours
+    a,control,GFP,2026-03-01,1,20
+    old_lamp,control,GFP,2026-03-02,1,21
+    new_lamp,treated,GFP,2026-03-02 15:00,1,1
+    c,,DAPI,2026-03-01,1,20
+    d,,DAPI,2026-03-02,1,1
+    """)
+  expect set_names(check(study, usual)[0]) == ["a"]
 }

@@ -13,6 +13,8 @@ pub fn Span.overlaps(self, other: Span) -> Bool {
   not @is_before(other) and not other.is_before(self)
 }
 
+pub fn Span.day(self) -> Span { lasting(time.date(@start).start_of_day(), 24h) }
+
 // Reads a date, which may be followed by a space or a T, and then HH:MM or HH:MM:SS. The seconds
 // may have a fraction, which is dropped so that no second reaches into the next.
 pub fn parse(text: Str) -> Span? {
