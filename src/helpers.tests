@@ -49,16 +49,17 @@ pub table Hour | text: Str   | from: Int | to: Int {
   nine         | " 09:00"    | 32_400    | 32_460
   within_nine  | " 09:00:30" | 32_430    | 32_431
   after_nine   | " 09:01"    | 32_460    | 32_520
+  one          | " 13:01"    | 46_860    | 46_920
   last_minute  | " 23:59"    | 86_340    | 86_400
   last_second  | " 23:59:59" | 86_399    | 86_400
 }
 
-type Day = Int where 1 <= it <= 3
+type Day = Int where 1 <= it <= 4
 
 pub data When { day: Day, hour: Hour }
 
 pub fn When.text(self) -> Text { "2026-03-0{@day}{@hour.text}" }
 
-pub fn When.is_before(self, other: When) -> Bool {
-  @day < other.day or (@day == other.day and @hour.to <= other.hour.from)
-}
+pub fn When.from(self) -> Int { @day * 86_400 + @hour.from }
+pub fn When.to(self) -> Int { @day * 86_400 + @hour.to }
+pub fn When.is_before(self, other: When) -> Bool { @to() <= other.from() }

@@ -1,93 +1,154 @@
-// Compares the whole command with a slow model of the spec, which calls none of the program's code.
+// Compares the whole command with a slow model of the rules in README.md and NOTES.md, which calls
+// none of the program's code. Times are in seconds.
 import server/scenarios { run_command }
 import /src/main as command
+import ./helpers { When }
+import ./plans { Plan }
 
-type Few = Int where 0 <= it <= 2
-type Day = Int where 1 <= it <= 5
+data Event { from: Int, to: Int, is_lamp: Bool }
 
-// An image with one record in each channel that it has a gain for. A gain of 0 is left blank.
-data Image { group: Few, day: Day, red_gain: Few?, green_gain: Few? }
+fn Event.overlaps(self, when: When) -> Bool { @from < when.to() and when.from() < @to }
 
-fn Image.gain(self, channel: Str) -> Few? {
-  if channel == "red" { @red_gain } else { @green_gain }
+fn logged_events(plan: Plan) -> List<Event> {
+  plan.log
+    .filter(((_, wording)) => wording.divides)
+    .map(((when, wording)) => Event { from: when.from(), to: when.to(), is_lamp: wording.is_lamp })
 }
 
-fn has_data(image: Image, channel: Str, lamp_changes: [Day]) -> Bool {
-  image.gain(channel) is some(1 | 2) and not lamp_changes.has(image.day)
+// An image that has all its data in a channel.
+data Placed {
+  image: Int,
+  group: Int,
+  from: Int,
+  gain: Int,
+  zoom: Int,
+  period: Int,
+  session: Int,
+  age: Int,
 }
 
-fn share_a_set(a: Image, b: Image, channel: Str, lamp_changes: [Day]) -> Bool {
-  has_data(a, channel, lamp_changes)
-    and has_data(b, channel, lamp_changes)
-    and a.gain(channel) == b.gain(channel)
-    and lamp_changes.all(day => (a.day < day) == (b.day < day))
+// When each of the groups' images was taken, in any channel.
+fn all_times(plan: Plan) -> List<Int> {
+  plan.rows().filter(row => plan.group(row.image) is not none).filter_map(row => row.when?.from())
 }
 
-fn files_for(images: [Image], lamp_changes: [Day]) -> List<(Text, List<u8>)> {
-  var records = "image,channel,date,gain\n", groups = "image,group\n", log = "date,event\n"
-  for index, image in images {
-    groups.add("i{index},g{image.group}\n")
-    for channel in ["red", "green"] {
-      gain = image.gain(channel) else continue
-      records.add("i{index},{channel},2026-03-0{image.day},{["", "1", "2"][gain]}\n")
+fn session_at(times: [Int], now: Int) -> Int {
+  earlier = times.filter(time => now - 4 * 3600 <= time < now).min() else return now
+  session_at(times, earlier)
+}
+
+fn placed(plan: Plan, events: [Event], channel: Str, image: Int) -> Placed? {
+  rows = plan.rows().filter(row => row.image == image and row.channel == channel)
+  row = try rows.first()
+  when = try row.when
+  if rows.any(other => other != row) or events.any(event => event.overlaps(when)) { return none }
+
+  times = all_times(plan)
+  past = events.filter(event => event.to <= when.from())
+  lamp_from = past.filter(event => event.is_lamp).max_by(event => event.to)?.from else times.min()
+  Placed {
+    image,
+    group: try plan.group(image),
+    from: when.from(),
+    gain: try row.gain,
+    zoom: if plan.ignores_zoom { 0 } else { row.zoom },
+    period: past.size,
+    session: if plan.has_sessions { try row.session } else { session_at(times, when.from()) },
+    age: if plan.counter is :absent { when.from() - try lamp_from } else { try row.hours },
+  }
+}
+
+fn age_limit(plan: Plan) -> Int {
+  if plan.counter is :absent { plan.lamp_days * 86_400 } else { plan.lamp_hours }
+}
+
+fn are_alike(plan: Plan, a: Placed, b: Placed) -> Bool {
+  (a.gain, a.zoom, a.period) == (b.gain, b.zoom, b.period)
+    and (a.session == b.session or not plan.splits_sessions)
+}
+
+// Of the images that are alike, neighbors in lamp age are joined while they fit, the closest first.
+fn set_of(plan: Plan, images: [Placed], wanted: Placed) -> List<Placed> {
+  alike = images.filter(other => are_alike(plan, wanted, other))
+  ages = Set.of(alike.map(each => each.age)).keys().sorted()
+  var ranges = ages.map(age => (age, age))
+  gaps = List.filled_by(ages.size - 1, index => (ages[index], ages[index + 1]))
+  for (low, high) in gaps.sorted_by(gap => gap.1 - gap.0) {
+    at = ranges.find_where(range => range.1 == low) else panic("a range ends at each open gap")
+    expect ranges[at + 1].0 == high
+    if ranges[at + 1].1 - ranges[at].0 <= age_limit(plan) { ranges[at].1 = ranges.remove(at + 1).1 }
+  }
+
+  alike.filter(other => ranges.any(range => {
+    range.0 <= wanted.age <= range.1 and range.0 <= other.age <= range.1
+  }))
+}
+
+// Returns the cells of the image's only row in the listing.
+fn listed(listing: Str, image: Int, channel: Str) -> List<Text> {
+  rows = listing.lines().filter(line => line.starts_with("i{image},{channel},"))
+  expect rows.size == 1
+  rows[0].split(',').map(cell => "{cell}")
+}
+
+// Checks a channel's rows in the listing, and returns its sets in the order of their numbers.
+fn checked_sets(plan: Plan, channel: Str, listing: Str) -> List<List<Placed>> {
+  events = logged_events(plan)
+  found = List.filled_by(plan.images().size, image => placed(plan, events, channel, image))
+  numbers = List.filled_by(found.size, image => listed(listing, image, channel)[3].to_int())
+  expect numbers.map(number => number is none) == found.map(each => each is none)
+
+  images = found.filter_map(each => each)
+  sets = List.filled_by(numbers.filter_map(number => number).max() else 0, index => {
+    images.filter(each => numbers[each.image] == index + 1)
+  })
+
+  for set in sets { expect set == set_of(plan, images, set[0]) }
+  expect sets.filter_map(set => set.map(each => each.from).min()).is_sorted()
+  sets
+}
+
+fn pairs(plan: Plan) -> List<(Int, Int)> {
+  groups = List.filled_by(plan.images().size, image => plan.group(image))
+  all: List<(Int, Int)> = if groups.has(2) { [(0, 1), (0, 2), (1, 2)] } else { [(0, 1)] }
+  all.filter(pair => plan.control is none or plan.control == pair.0 or plan.control == pair.1)
+}
+
+fn count(set: [Placed], group: Int) -> Int { set.count(each => each.group == group) }
+
+fn verdict(sets: [List<Placed>], first: Int, second: Int) -> Text {
+  var places = List<Text>()
+  for index, set in sets {
+    (ours, theirs) = (count(set, first), count(set, second))
+    if ours > 0 and theirs > 0 {
+      places.push("set {index + 1} ({ours} vs {theirs.with_noun("image", "images")})")
     }
   }
 
-  for day in lamp_changes { log.add("2026-03-0{day},lamp change\n") }
-
-  [("r", records.into_bytes()), ("g", groups.into_bytes()), ("l", log.into_bytes())]
+  if places.is_empty() { "NO FAIR BASIS" } else { "compare within {places.join(", ")}" }
 }
 
-// Returns the set of the image's only row in the listing, which is blank if it lacks data.
-fn listed_set(listing: Str, index: Int, channel: Str) -> Text {
-  rows = listing.lines().filter(line => line.starts_with("i{index},{channel},"))
-  expect rows.size == 1
-  rows[0].split(',').get(3) else panic("a row has five cells")
+// Returns a channel's part of the report, with a space between its words wherever the lines broke.
+fn section(report: Str, channel: Str) -> Text {
+  part = report.split_text("Channel ").first_where(each => each.starts_with(channel))
+    else panic("each channel is reported")
+  part.cut_text("Summary").0.words().list().join(" ")
 }
 
-// The first three images are fixed in group and channels, so that there's always something to
-// compare.
-test "sets, lacking data and flags match the model" (
-  drawn: List<Image>,
-  days: (Day, Day, Day),
-  changes: (Day?, Day?),
-) with scenarios {
-  images = [
-    Image { group: 0, day: days.0, red_gain: 1, green_gain: 1 },
-    Image { group: 1, day: days.1, red_gain: 1, green_gain: 2 },
-    Image { group: 2, day: days.2, red_gain: 0, green_gain: none },
-  ] + drawn
-  lamp_changes = [changes.0, changes.1].filter_map(day => day)
-  files = files_for(images, lamp_changes)
-  scenarios.run(
-    command.main,
-    autostart: false,
-    files: files.map(file => (file.0[..], file.1[..])),
-    () => {
-      listing = run_command("r --groups g --log l --csv").stdout
-      report = run_command("r --groups g --log l").stdout
-      expect listing.lines().size == 1 + 2 * images.size
+test "the whole command matches the model" (plan: Plan) with scenarios {
+  files = plan.files()
+  scenarios.run(command.main, autostart: false, files: files.map(x => (x.0[..], x.1.bytes)), () => {
+    listing = run_command("{plan.arguments()} --csv")
+    report = run_command(plan.arguments())
+    expect listing.stdout.lines().size == 1 + plan.channels().size * plan.images().size
 
-      for channel in ["red", "green"] {
-        sets = List.filled_by(images.size, index => listed_set(listing, index, channel))
-        for i, a in images {
-          for j, b in images {
-            expect (sets[i] != "" and sets[i] == sets[j])
-              == share_a_set(a, b, channel, lamp_changes)
-          }
-        }
-
-        section = report.split_text("Channel ").first_where(part => part.starts_with(channel))
-          else panic("each channel is reported")
-        for (first, second) in [(0, 1), (0, 2), (1, 2)] {
-          is_fair = images.any(a => images.any(b => {
-            a.group == first and b.group == second and share_a_set(a, b, channel, lamp_changes)
-          }))
-
-          verdict = if is_fair { "compare within" } else { "NO FAIR BASIS" }
-          expect section.contains("g{first} vs g{second}: {verdict}")
-        }
+    for channel in plan.channels() {
+      sets = checked_sets(plan, channel, listing.stdout)
+      text = section(report.stdout, channel)
+      expect text.count(" vs g") == pairs(plan).size
+      for (first, second) in pairs(plan) {
+        expect text.contains("g{first} vs g{second}: {verdict(sets, first, second)}")
       }
-    },
-  )
+    }
+  })
 }

@@ -1,0 +1,137 @@
+// Small experiments for the generator to draw, and the files and options that stand for them.
+import ./helpers { When }
+
+pub type Few = Int where 0 <= it <= 2
+type Either = Int where 0 <= it <= 1
+
+// Where a day and a minute share an end, the rules don't say which of them a change is placed by.
+// findings.tests tries those times.
+type Time = When where it.hour is not :first_minute | :last_minute | :last_second
+
+data Exposure { when: Time, gain: Either, zoom: Either, session: Either, hours: Few }
+data Image { group: Few, red: Exposure, green: Exposure }
+type Images = List<Image> where it.size <= 10
+
+// Most images have to be whole, or there'd be no sets, so flaws are drawn apart from them.
+type Flaw = no_group | no_record | no_time | no_gain | no_session | no_hours | repeated | disputed
+type Flaws = List<(u8, Flaw)> where it.size <= 2
+
+pub table Wording | text: Str        | divides: Bool | is_lamp: Bool {
+  lamp            | "Replaced bulb"  | true          | true
+  lamp_note       | "note: new lamp" | true          | true
+  service         | "lamp aligned"   | true          | false
+  note            | "Note: no oil"   | false         | false
+}
+
+type Entries = List<(Time, Wording)> where it.size <= 3
+pub type Counter = absent | steady
+
+pub data Plan {
+  // The first two images are of groups 0 and 1, so that there's always something to compare.
+  first: Image,
+  second: Image,
+  others: Images,
+  flaws: Flaws,
+  log: Entries,
+  counter: Counter,
+  has_green: Bool,
+  has_sessions: Bool,
+  is_gain_steady: Bool,
+  ignores_zoom: Bool,
+  splits_sessions: Bool,
+  control: Either?,
+  lamp_hours: Few,
+  lamp_days: Few,
+}
+
+// A row of the records. What's none is left blank.
+pub data Row {
+  image: Int,
+  channel: Text,
+  when: When?,
+  gain: Int?,
+  zoom: Int,
+  session: Int?,
+  hours: Int?,
+}
+
+pub fn Plan.images(self) -> List<Image> {
+  [Image { ..@first, group: 0 }, Image { ..@second, group: 1 }] + @others
+}
+
+// The first two images have no flaws.
+fn Plan.has(self, image: Int, flaw: Flaw) -> Bool {
+  image >= 2 and @flaws.any(each => each.1 == flaw and Int(each.0) % @others.size == image - 2)
+}
+
+pub fn Plan.group(self, image: Int) -> Int? {
+  if @has(image, :no_group) { none } else { Int(@images()[image].group) }
+}
+
+pub fn Plan.channels(self) -> List<Text> {
+  if @has_green { ["red", "green"] } else { ["red"] }
+}
+
+// The flaws in a record are all in the red channel.
+pub fn Plan.rows(self) -> List<Row> {
+  var rows = List<Row>()
+  for index, image in @images() {
+    if @has_green { rows.push(@row(index, "green", image.green)) }
+    if @has(index, :no_record) { continue }
+
+    var red = @row(index, "red", image.red)
+    if @has(index, :no_time) { red.when = none }
+    if @has(index, :no_gain) { red.gain = none }
+    if @has(index, :no_session) { red.session = none }
+    if @has(index, :no_hours) { red.hours = none }
+    rows.push(red)
+    if @has(index, :repeated) { rows.push(red) }
+    if @has(index, :disputed) { rows.push(Row { ..red, gain: 7 }) }
+  }
+
+  rows
+}
+
+fn Plan.row(self, image: Int, channel: Str, taken: Exposure) -> Row {
+  Row {
+    image,
+    channel,
+    when: taken.when,
+    gain: if @is_gain_steady { 1 } else { Int(taken.gain) },
+    zoom: taken.zoom,
+    session: if @has_sessions { Int(taken.session) } else { none },
+    hours: match @counter {
+      :absent => none
+      :steady => Int(taken.when.day)
+    },
+  }
+}
+
+fn cell(number: Int?) -> Text {
+  if number is some(value) { "{value}" } else { "" }
+}
+
+pub fn Plan.files(self) -> List<(Text, Text)> {
+  var records = "image,channel,time,gain,zoom,session,lamp_hours\n"
+  for row in @rows() {
+    numbers = [row.gain, row.zoom, row.session, row.hours].map(number => cell(number))
+    records.add("i{row.image},{row.channel},{row.when?.text() else ""},{numbers.join(",")}\n")
+  }
+
+  var groups = "image,group\n", log = "date,event\n"
+  for image in 0..@images().size {
+    groups.add("i{image},{if @group(image) is some(group) { "g{group}" } else { "" }}\n")
+  }
+
+  for (when, wording) in @log { log.add("{when.text()},{wording.text}\n") }
+
+  [("records", records), ("groups", groups), ("log", log)]
+}
+
+pub fn Plan.arguments(self) -> Text {
+  var line = "records --groups groups --log log --lamp-hours {@lamp_hours} --lamp-days {@lamp_days}"
+  if @ignores_zoom { line.add(" --ignore zoom") }
+  if @splits_sessions { line.add(" --split-sessions") }
+  if @control is some(group) { line.add(" --control g{group}") }
+  line
+}
