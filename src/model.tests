@@ -108,13 +108,20 @@ fn checked_sets(plan: Plan, channel: Str, listing: Str) -> List<List<Placed>> {
   sets
 }
 
+fn has_third_group(plan: Plan) -> Bool {
+  List.filled_by(plan.images().size, image => plan.group(image)).has(2)
+}
+
 fn pairs(plan: Plan) -> List<(Int, Int)> {
-  groups = List.filled_by(plan.images().size, image => plan.group(image))
-  all: List<(Int, Int)> = if groups.has(2) { [(0, 1), (0, 2), (1, 2)] } else { [(0, 1)] }
+  all: List<(Int, Int)> = if has_third_group(plan) { [(0, 1), (0, 2), (1, 2)] } else { [(0, 1)] }
   all.filter(pair => plan.control is none or plan.control == pair.0 or plan.control == pair.1)
 }
 
 fn count(set: [Placed], group: Int) -> Int { set.count(each => each.group == group) }
+
+fn meet(sets: [List<Placed>], first: Int, second: Int) -> Bool {
+  sets.any(set => count(set, first) > 0 and count(set, second) > 0)
+}
 
 fn verdict(sets: [List<Placed>], first: Int, second: Int) -> Text {
   var places = List<Text>()
@@ -128,27 +135,116 @@ fn verdict(sets: [List<Placed>], first: Int, second: Int) -> Text {
   if places.is_empty() { "NO FAIR BASIS" } else { "compare within {places.join(", ")}" }
 }
 
-// Returns a channel's part of the report, with a space between its words wherever the lines broke.
-fn section(report: Str, channel: Str) -> Text {
-  part = report.split_text("Channel ").first_where(each => each.starts_with(channel))
-    else panic("each channel is reported")
-  part.cut_text("Summary").0.words().list().join(" ")
+fn is_shared(set: [Placed]) -> Bool { set.any(each => each.group != set[0].group) }
+
+fn is_stray(sets: [List<Placed>], index: Int) -> Bool {
+  group = sets[index][0].group
+  if is_shared(sets[index]) { return false }
+  if sets.any(set => is_shared(set) and count(set, group) > 0) { return true }
+
+  size = sets[index].size
+  sets[..index].any(set => count(set, group) >= size) or sets.any(set => count(set, group) > size)
 }
 
-test "the whole command matches the model" (plan: Plan) with scenarios {
+fn connected(plan: Plan, sets: [List<Placed>]) -> Text {
+  (a, b, c) = (meet(sets, 0, 1), meet(sets, 0, 2), meet(sets, 1, 2))
+  if not has_third_group(plan) {
+    return if a { "g0 + g1" } else { "g0 | g1" }
+  }
+
+  match (a, b, c) {
+    (false, false, false) => "g0 | g1 | g2"
+    (true, false, false) => "g0 + g1 | g2"
+    (false, true, false) => "g0 + g2 | g1"
+    (false, false, true) => "g0 | g1 + g2"
+    else => "g0 + g1 + g2"
+  }
+}
+
+// Repeats each group's values until there are as many of both, and pairs off all that it can.
+fn tracking(ours: [Int], theirs: [Int], limit: Int) -> Text? {
+  var unpaired = theirs.flat_map(value => List.filled(ours.size, value)).sorted()
+  total = unpaired.size
+  for value in ours.flat_map(value => List.filled(theirs.size, value)).sorted() {
+    if unpaired.find_where(other => (other - value).abs() <= limit) is some(at) {
+      unpaired.remove(at)
+    }
+  }
+
+  if total == 0 or 2 * unpaired.size < total { return none }
+  if unpaired.size == total { "tracks the treatment" } else { "partly tracks the treatment" }
+}
+
+const factor_names = ["gain", "zoom", "lamp or service", "session", "lamp age"]
+
+fn values(sets: [List<Placed>], group: Int, factor: Int) -> List<Int> {
+  members = sets.flat_map(set => set.filter(each => each.group == group))
+  members.map(each => [each.gain, each.zoom, each.period, each.session, each.age][factor])
+}
+
+fn tracked(plan: Plan, sets: [List<Placed>], first: Int, second: Int) -> List<Text> {
+  var lines = List<Text>()
+  for factor, name in factor_names {
+    limit = if name == "lamp age" { age_limit(plan) } else { 0 }
+    words = tracking(values(sets, first, factor), values(sets, second, factor), limit) else continue
+    lines.push("{name} {words}")
+  }
+
+  lines
+}
+
+// Returns the report's paragraphs about a channel.
+fn paragraphs(report: Str, channel: Str) -> List<Text> {
+  part = report.split_text("Channel ").first_where(each => each.starts_with(channel))
+    else panic("each channel is reported")
+  part.split_text("\n\n").map(each => "{each.trim()}")
+}
+
+// Checks all that's said of a channel, and returns whether any of it is a warning.
+fn check_channel(plan: Plan, channel: Str, listing: Str, report: Str) -> Bool {
+  sets = checked_sets(plan, channel, listing)
+  var warns = sets.sum(set => set.size) < plan.images().size
+  for index, set in sets {
+    problem = if is_stray(sets, index) { "stray" } else { "" }
+    expect set.all(each => listed(listing, each.image, channel)[4] == problem)
+    warns = warns or is_stray(sets, index)
+  }
+
+  said = paragraphs(report, channel)
+  expect said.has("Groups that the sets connect: {connected(plan, sets)}")
+
+  comparisons = said.filter(each => each.words().get(1) == "vs")
+  expect comparisons.size == pairs(plan).size
+  for index, (first, second) in pairs(plan) {
+    unwrapped = comparisons[index].words().list().join(" ")
+    expect unwrapped.starts_with("g{first} vs g{second}: {verdict(sets, first, second)}")
+
+    expected = tracked(plan, sets, first, second)
+    lines = comparisons[index].lines().map(line => "{line.trim()}")
+    expect lines.filter(line => line.ends_with("treatment")) == expected
+    warns = warns or not meet(sets, first, second) or expected.size > 0
+  }
+
+  expect report.contains("  {channel}: no warnings\n") == not warns
+  warns
+}
+
+fn check_against_model(plan: Plan) {
   files = plan.files()
   scenarios.run(command.main, autostart: false, files: files.map(x => (x.0[..], x.1.bytes)), () => {
     listing = run_command("{plan.arguments()} --csv")
     report = run_command(plan.arguments())
     expect listing.stdout.lines().size == 1 + plan.channels().size * plan.images().size
 
-    for channel in plan.channels() {
-      sets = checked_sets(plan, channel, listing.stdout)
-      text = section(report.stdout, channel)
-      expect text.count(" vs g") == pairs(plan).size
-      for (first, second) in pairs(plan) {
-        expect text.contains("g{first} vs g{second}: {verdict(sets, first, second)}")
-      }
-    }
+    warns = plan.channels().map(name => check_channel(plan, name, listing.stdout, report.stdout))
+    expect report.exit_code == listing.exit_code == if warns.has(true) { 1 } else { 0 }
   })
+}
+
+test "the whole command matches the model" (plan: Plan) with scenarios { check_against_model(plan) }
+
+// Few drawn experiments deserve no warning, so these are made to be one step from that at most.
+test "it matches the model on experiments that are nearly fair" (plan: Plan, has_extra: Bool)
+    with scenarios {
+  check_against_model(plan.balanced(has_extra))
 }

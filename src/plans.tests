@@ -59,6 +59,15 @@ pub fn Plan.images(self) -> List<Image> {
   [Image { ..@first, group: 0 }, Image { ..@second, group: 1 }] + @others
 }
 
+// Has groups 0 and 1 take the same images, and may then add one more.
+pub fn Plan.balanced(self, has_extra: Bool) -> Plan {
+  twins = @others.first_items(2)
+    .flat_map(each => { [Image { ..each, group: 0 }, Image { ..each, group: 1 }] })
+
+  others = if has_extra { twins + [@second] } else { twins }
+  Plan { ..self, second: @first, others, flaws: if has_extra { [] } else { @flaws } }
+}
+
 // The first two images have no flaws.
 fn Plan.has(self, image: Int, flaw: Flaw) -> Bool {
   image >= 2 and @flaws.any(each => each.1 == flaw and Int(each.0) % @others.size == image - 2)
