@@ -15,6 +15,63 @@ fn logged_events(plan: Plan) -> List<Event> {
     .map(((when, wording)) => Event { from: when.from(), to: when.to(), is_lamp: wording.is_lamp })
 }
 
+data Reading { channel: Text, when: When, hours: Int }
+data Drop { before: Reading, after: Reading }
+
+// Whether the log says that two readings are of one lamp.
+fn are_one_lamp(plan: Plan, a: Reading, b: Reading) -> Bool {
+  (from, to) = (min(a.when.from(), b.when.from()), max(a.when.to(), b.when.to()))
+  a.channel == b.channel
+    and not logged_events(plan).any(event => event.is_lamp and event.from < to and from < event.to)
+}
+
+// Finds the fewest changes that explain the drops, and gives each the two readings closest to it.
+fn changes_in(drops: [Drop]) -> List<Drop> {
+  first = drops.min_by(each => (each.after.when.from(), each.after.hours)) else return []
+  unexplained = drops.filter(each => not each.before.when.is_before(first.after.when))
+  next = unexplained.map(each => each.after.when.from()).min() else Int.max_value()
+  last = drops
+      .filter(each => each.after.when.from() < next)
+      .max_by(each => (each.before.when.to(), each.before.hours))
+    else panic("the first drop is among them")
+  rest = drops.filter(each => each.after.when.from() >= next)
+  [Drop { before: last.before, after: first.after }] + changes_in(rest)
+}
+
+fn unlogged_events(plan: Plan) -> List<Event> {
+  readings = plan.rows().filter_map(row => {
+    Reading { channel: row.channel, when: try row.when, hours: try row.hours }
+  })
+
+  drops = readings
+    .flat_map(before => readings.map(after => Drop { before, after }))
+    .filter(each => each.before.when.is_before(each.after.when))
+    .filter(each => each.before.hours > each.after.hours)
+    .filter(each => are_one_lamp(plan, each.before, each.after))
+
+  var mixed_days = Set<Int>()
+  for reading in readings {
+    for change in changes_in(drops.filter(each => are_one_lamp(plan, each.after, reading))) {
+      day = reading.when.day
+      if (day == change.before.when.day and reading.hours <= change.after.hours)
+          or (day == change.after.when.day and reading.hours >= change.before.hours) {
+        mixed_days.add(day)
+      }
+    }
+  }
+
+  changes_in(drops).map(change => {
+    (before, after) = (change.before.when, change.after.when)
+    covers_before = before.hour is :whole_day and mixed_days.has(before.day)
+    covers_after = after.hour is :whole_day and mixed_days.has(after.day)
+    Event {
+      from: if covers_before { before.from() } else { before.to() },
+      to: if covers_after { after.to() } else { after.from() },
+      is_lamp: true,
+    }
+  })
+}
+
 // An image that has all its data in a channel.
 data Placed {
   image: Int,
@@ -93,7 +150,7 @@ fn listed(listing: Str, image: Int, channel: Str) -> List<Text> {
 
 // Checks a channel's rows in the listing, and returns its sets in the order of their numbers.
 fn checked_sets(plan: Plan, channel: Str, listing: Str) -> List<List<Placed>> {
-  events = logged_events(plan)
+  events = logged_events(plan) + unlogged_events(plan)
   found = List.filled_by(plan.images().size, image => placed(plan, events, channel, image))
   numbers = List.filled_by(found.size, image => listed(listing, image, channel)[3].to_int())
   expect numbers.map(number => number is none) == found.map(each => each is none)
@@ -235,6 +292,7 @@ fn check_against_model(plan: Plan) {
     listing = run_command("{plan.arguments()} --csv")
     report = run_command(plan.arguments())
     expect listing.stdout.lines().size == 1 + plan.channels().size * plan.images().size
+    expect report.stdout.count("The lamp's counter went back") == unlogged_events(plan).size
 
     warns = plan.channels().map(name => check_channel(plan, name, listing.stdout, report.stdout))
     expect report.exit_code == listing.exit_code == if warns.has(true) { 1 } else { 0 }

@@ -24,7 +24,7 @@ pub table Wording | text: Str        | divides: Bool | is_lamp: Bool {
 }
 
 type Entries = List<(Time, Wording)> where it.size <= 3
-pub type Counter = absent | steady
+pub type Counter = absent | steady | jumpy
 
 pub data Plan {
   // The first two images are of groups 0 and 1, so that there's always something to compare.
@@ -112,6 +112,7 @@ fn Plan.row(self, image: Int, channel: Str, taken: Exposure) -> Row {
     hours: match @counter {
       :absent => none
       :steady => Int(taken.when.day)
+      :jumpy => Int(taken.when.day) + taken.hours
     },
   }
 }
