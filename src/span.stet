@@ -18,6 +18,8 @@ pub fn Span.day(self) -> Span { lasting(time.date(@start).start_of_day(), 24h) }
 // Reads a date, which may be followed by a space or a T, and then HH:MM or HH:MM:SS. The seconds
 // may have a fraction, which is dropped so that no second reaches into the next.
 pub fn parse(text: Str) -> Span? {
+  claim if result is some(written) { written.start < written.end }
+
   (date_text, clock_text) = text.replace("T", " ").cut(' ')
   date = try time.Date.parse(date_text)
   written = clock_text else return lasting(date.start_of_day(), 24h)
