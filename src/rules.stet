@@ -1,0 +1,51 @@
+// The rules in NOTES.md, as they apply to what's found in one channel. `findings.check` claims
+// them.
+import ./channel { Shot }
+import ./comparisons { is_made_if_wanted, share_a_set }
+import ./experiment { Experiment }
+import ./findings { Criteria, Findings }
+import ./service { Event }
+import ./sets { are_comparable, times_placed }
+
+spec fn are_on_one_side(a: Shot, b: Shot, event: Event) -> Bool {
+  (a.taken.end <= event.during.start and b.taken.end <= event.during.start)
+    or (event.during.end <= a.taken.start and event.during.end <= b.taken.start)
+}
+
+// Rule 1: images taken on opposite sides of a lamp change, or any other service, never share a set.
+pub spec fn no_set_spans_an_event(found: Findings, study: Experiment) -> Bool {
+  every set in found.sets, a in set.shots, b in set.shots, event in study.log.events {
+    are_on_one_side(a, b, event)
+  }
+}
+
+// Rule 2: each image is in exactly one set, or is listed as lacking data.
+pub spec fn has_each_image_once(found: Findings, study: Experiment) -> Bool {
+  every image in study.images {
+    times_placed(found.sets, image) + found.lacking.count(each => each.image == image) == 1
+  }
+}
+
+// Rule 3: each comparison is made, and is flagged exactly when no set contains both groups.
+pub spec fn makes_each_comparison(found: Findings, groups: [Text], control: Text?) -> Bool {
+  every j in 0..groups.size, i in 0..j {
+    is_made_if_wanted(found.comparisons, groups[i], groups[j], control)
+  }
+}
+
+pub spec fn flags_unfair_comparisons(found: Findings) -> Bool {
+  every each in found.comparisons {
+    each.is_flagged() == not share_a_set(found.sets, each.first, each.second)
+  }
+}
+
+// Rule 4: images in one set have the same settings, and a lamp age within the limit.
+pub spec fn sets_are_comparable(found: Findings) -> Bool {
+  every set in found.sets, a in set.shots, b in set.shots { are_comparable(a, b, found.tolerance) }
+}
+
+pub spec fn follows_criteria(found: Findings, criteria: Criteria) -> Bool {
+  found.tolerance.splits_sessions == criteria.splits_sessions
+    and found.tolerance.lamp_age
+      == if found.columns.has_lamp_counter { criteria.lamp_hours } else { criteria.lamp_days }
+}
