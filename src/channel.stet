@@ -57,6 +57,63 @@ pub spec fn is_placed_in_time(shot: Shot, log: ServiceLog) -> Bool {
   }
 }
 
+// Whether any of the groups' images has a value for this heading in the channel.
+pub spec fn is_recorded(study: Experiment, channel: Text, heading: Text) -> Bool {
+  any record in study.records {
+    record.channel == channel
+      and study.assignments.group_of(record.image) is not none
+      and record.values.has(heading)
+  }
+}
+
+pub spec fn are_recorded_columns(columns: Columns, study: Experiment, channel: Text) -> Bool {
+  columns.has_session == is_recorded(study, channel, session_column)
+    and columns.has_lamp_counter == is_recorded(study, channel, lamp_column)
+    and every heading: Text {
+      columns.settings.has(heading)
+        == (is_recorded(study, channel, heading)
+          and heading != session_column
+          and heading != lamp_column)
+    }
+}
+
+pub spec fn records_of(study: Experiment, channel: Text, image: Text) -> [Record] {
+  study.records.filter(record => record.channel == channel).filter(record => record.image == image)
+}
+
+// Nothing is filled in: the time and each value are what the record says.
+pub spec fn is_as_recorded(shot: Shot, record: Record, columns: Columns) -> Bool {
+  span.parse(record.time) == shot.taken
+    and shot.settings.size == columns.settings.size > 0
+    and (every index, name in columns.settings { record.values.get(name) == shot.settings[index] })
+    and (not columns.has_session or record.values.get(session_column) == shot.session)
+    and (not columns.has_lamp_counter or record.lamp_hours() == shot.lamp_age)
+}
+
+// `found` has the image's records in the channel.
+pub spec fn is_true_to(shot: Shot, found: [Record], columns: Columns, study: Experiment) -> Bool {
+  study.assignments.group_of(shot.image) == shot.group
+    and found.size > 0
+    and every record in found { is_as_recorded(shot, record, columns) }
+}
+
+pub spec fn has_all_data(
+  image: Text,
+  found: [Record],
+  columns: Columns,
+  study: Experiment,
+) -> Bool {
+  study.assignments.group_of(image) is not none
+    and found.size > 0
+    and (every record in found { record == found[0] })
+    and span.parse(found[0].time) is some(taken)
+    and (every event in study.log.events { not event.during.overlaps(taken) })
+    and columns.settings.size > 0
+    and (every name in columns.settings { found[0].values.has(name) })
+    and (not columns.has_session or found[0].values.has(session_column))
+    and (not columns.has_lamp_counter or found[0].lamp_hours() is not none)
+}
+
 pub fn Channel.of(study: Experiment, name: Str) -> Channel {
   claim every image: Text {
     result.shots.count(shot => shot.image == image)
@@ -65,12 +122,30 @@ pub fn Channel.of(study: Experiment, name: Str) -> Channel {
   }
 
   claim every shot in result.shots { is_placed_in_time(shot, study.log) }
+  claim are_recorded_columns(result.columns, study, name)
+  claim every shot in result.shots {
+    is_true_to(shot, records_of(study, name, shot.image), result.columns, study)
+  }
+
+  claim every each in result.lacking {
+    not has_all_data(each.image, records_of(study, name, each.image), result.columns, study)
+  }
 
   by_image = study.records.filter(record => record.channel == name).group_by(record => record.image)
   columns = columns_of(study, name)
   var shots = List<Shot>(), lacking = List<Lacking>()
   for image in study.images {
-    shot = shot_of(study, columns, image, by_image.get(image) else []) catch reason {
+    invariant every shot in shots {
+      is_true_to(shot, records_of(study, name, shot.image), columns, study)
+    }
+
+    invariant every each in lacking {
+      not has_all_data(each.image, records_of(study, name, each.image), columns, study)
+    }
+
+    found = by_image.get(image) else []
+    prove identical(found, records_of(study, name, image))
+    shot = shot_of(study, columns, image, found) catch reason {
       lacking.push(Lacking { image, reason })
       continue
     }
@@ -82,14 +157,7 @@ pub fn Channel.of(study: Experiment, name: Str) -> Channel {
 }
 
 fn columns_of(study: Experiment, channel: Str) -> Columns {
-  // No setting that's recorded for one of the groups' images is left out of the comparison.
-  claim every record in study.records {
-    if record.channel == channel and study.assignments.group_of(record.image) is not none {
-      every heading, _ in record.values {
-        heading == session_column or heading == lamp_column or result.settings.has(heading)
-      }
-    }
-  }
+  claim are_recorded_columns(result, study, channel)
 
   var recorded = Set<Text>()
   counted = study.records.filter(record => {
@@ -97,11 +165,15 @@ fn columns_of(study: Experiment, channel: Str) -> Columns {
   })
 
   for index, record in counted {
-    invariant every done in counted[..index] {
-      every heading, _ in done.values { recorded.has(heading) }
+    invariant every heading: Text {
+      recorded.has(heading) == any done in counted[..index] { done.values.has(heading) }
     }
 
     recorded.extend(record.values.keys())
+  }
+
+  prove every heading: Text {
+    recorded.has(heading) == is_recorded(study, channel, heading)
   }
 
   Columns {
@@ -117,30 +189,19 @@ fn shot_of(study: Experiment, columns: Columns, image: Str, found: [Record]) -> 
     result.image == image and is_placed_in_time(result, study.log)
   }
 
-  claim if succeeds { study.assignments.group_of(image) == result.group }
-
-  // Nothing is filled in: the time and each setting are what all of the image's records say.
-  claim if succeeds {
-    found.size > 0 and result.settings.size == columns.settings.size > 0
-  }
-
-  claim if succeeds {
-    every record in found { span.parse(record.time) == result.taken }
-  }
-
-  claim if succeeds {
-    every record in found {
-      every index, name in columns.settings { record.values.get(name) == result.settings[index] }
-    }
-  }
+  claim if succeeds { is_true_to(result, found, columns, study) }
+  claim succeeds == has_all_data(image, found, columns, study)
 
   group = study.assignments.group_of(image) else fail Lack.no_group
   record = found.first() else fail Lack.no_record
   if found.any(other => other != record) { fail Lack.records_disagree }
   if columns.settings.is_empty() { fail Lack.no_settings }
 
-  if records.is_missing(record.time) { fail Lack.missing("time") }
-  taken = span.parse(record.time) else fail Lack.unreadable("time", record.time)
+  taken = span.parse(record.time) else {
+    if records.is_missing(record.time) { fail Lack.missing("time") }
+    fail Lack.unreadable("time", record.time)
+  }
+
   if study.log.event_during(taken) is some(event) { fail Lack.during_event(event.name()) }
 
   Shot {

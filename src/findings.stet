@@ -36,12 +36,14 @@ pub fn check(study: Experiment, criteria: Criteria) -> List<Findings> {
   claim result.map(found => found.channel) == study.channels.keys()
   claim every found in result { rules.no_set_spans_an_event(found, study) }
   claim every found in result { rules.has_each_image_once(found, study) }
+  claim every found in result { rules.lists_only_the_lacking(found, study) }
   claim every found in result {
     rules.makes_each_comparison(found, study.assignments.names, criteria.control)
   }
 
   claim every found in result { rules.flags_unfair_comparisons(found) }
   claim every found in result { rules.sets_are_comparable(found) }
+  claim every found in result { rules.is_true_to_the_records(found, study) }
   claim every found in result { rules.follows_criteria(found, criteria) }
 
   study.channels.keys().map(name => check_channel(study, name, criteria))
@@ -51,9 +53,11 @@ fn check_channel(study: Experiment, name: Str, criteria: Criteria) -> Findings {
   claim result.channel == name
   claim rules.no_set_spans_an_event(result, study)
   claim rules.has_each_image_once(result, study)
+  claim rules.lists_only_the_lacking(result, study)
   claim rules.makes_each_comparison(result, study.assignments.names, criteria.control)
   claim rules.flags_unfair_comparisons(result)
   claim rules.sets_are_comparable(result)
+  claim rules.is_true_to_the_records(result, study)
   claim rules.follows_criteria(result, criteria)
 
   Channel { columns, shots, lacking, .. } = Channel.of(study, name)

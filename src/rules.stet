@@ -1,6 +1,6 @@
 // The rules in NOTES.md, as they apply to what's found in one channel. `findings.check` claims
 // them.
-import ./channel { Shot }
+import ./channel { Shot, has_all_data, is_true_to, records_of }
 import ./comparisons { is_made_if_wanted, share_a_set }
 import ./experiment { Experiment }
 import ./findings { Criteria, Findings }
@@ -26,6 +26,13 @@ pub spec fn has_each_image_once(found: Findings, study: Experiment) -> Bool {
   }
 }
 
+// An image is only listed if it does lack data.
+pub spec fn lists_only_the_lacking(found: Findings, study: Experiment) -> Bool {
+  every each in found.lacking {
+    not has_all_data(each.image, records_of(study, found.channel, each.image), found.columns, study)
+  }
+}
+
 // Rule 3: each comparison is made, and is flagged exactly when no set contains both groups.
 pub spec fn makes_each_comparison(found: Findings, groups: [Text], control: Text?) -> Bool {
   every j in 0..groups.size, i in 0..j {
@@ -42,6 +49,14 @@ pub spec fn flags_unfair_comparisons(found: Findings) -> Bool {
 // Rule 4: images in one set have the same settings, and a lamp age within the limit.
 pub spec fn sets_are_comparable(found: Findings) -> Bool {
   every set in found.sets, a in set.shots, b in set.shots { are_comparable(a, b, found.tolerance) }
+}
+
+// What's compared is all that was recorded, and each image's values are those of its own records.
+pub spec fn is_true_to_the_records(found: Findings, study: Experiment) -> Bool {
+  channel.are_recorded_columns(found.columns, study, found.channel)
+    and every set in found.sets, shot in set.shots {
+      is_true_to(shot, records_of(study, found.channel, shot.image), found.columns, study)
+    }
 }
 
 pub spec fn follows_criteria(found: Findings, criteria: Criteria) -> Bool {
