@@ -1,5 +1,5 @@
 // Brings the three inputs together.
-import ./counter
+import ./counter { goes_back, has_change_between }
 import ./groups { Assignments }
 import ./records { Record }
 import ./service { Event, ServiceLog }
@@ -9,16 +9,20 @@ import ./span
 // Where the records name no sessions, a longer pause than this begins a new one.
 const longest_pause = 4h
 
-pub data Experiment {
-  images: Set<Text>,    // all that the groups or the records name
-  channels: Set<Text>,  // all in which an image that has a group was taken
-  records: List<Record>,
-  setting_columns: List<Text>,
-  assignments: Assignments,
-  log: ServiceLog,  // with the unlogged changes added
-  unlogged_changes: List<Event>,
-  session_starts: List<Moment>,
+pub type Experiment {
+  pub readonly images: Set<Text>,    // all that the groups or the records name
+  pub readonly channels: Set<Text>,  // all in which an image that has a group was taken
+  pub readonly records: List<Record>,
+  pub readonly setting_columns: List<Text>,
+  pub readonly assignments: Assignments,
+  pub readonly log: ServiceLog,  // with the unlogged changes added
+  pub readonly unlogged_changes: List<Event>,
+  pub readonly session_starts: List<Moment>,
 }
+  // Wherever a counter goes back, the log has a lamp change.
+  claim every earlier in @records, later in @records {
+    if goes_back(earlier, later) { has_change_between(@log.events, earlier, later) }
+  }
 
 pub fn Experiment.new(
   take all_records: List<Record>,
@@ -27,7 +31,17 @@ pub fn Experiment.new(
   log: ServiceLog,
 ) -> Experiment {
   claim if succeeds {
+    identical(result.records, old all_records) and identical(result.assignments, old assignments)
+  }
+
+  claim if succeeds {
     every record in old all_records { result.images.has(record.image) }
+  }
+
+  claim if succeeds {
+    every record in old all_records {
+      (old assignments).group_of(record.image) is none or result.channels.has(record.channel)
+    }
   }
 
   claim if succeeds {
@@ -40,6 +54,12 @@ pub fn Experiment.new(
 
   claim if succeeds {
     every event in result.unlogged_changes { result.log.events.has(event) }
+  }
+
+  // No event is made up, unless a counter goes back.
+  claim if succeeds {
+    (every event in result.log.events { log.events.has(event) })
+      or any earlier in old all_records, later in old all_records { goes_back(earlier, later) }
   }
 
   var images = Set.of(assignments.by_image.keys()), channels = Set<Text>(), times = List<Moment>()

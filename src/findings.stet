@@ -35,6 +35,8 @@ pub fn Findings.has_warnings(self) -> Bool {
 pub fn check(study: Experiment, criteria: Criteria) -> List<Findings> {
   claim result.map(found => found.channel) == study.channels.keys()
   claim every found in result { rules.no_set_spans_an_event(found, study) }
+  claim every found in result { rules.no_counter_goes_back_in_a_set(found) }
+  claim every found in result { rules.no_set_spans_a_drop(found, study) }
   claim every found in result { rules.has_each_image_once(found, study) }
   claim every found in result { rules.lists_only_the_lacking(found, study) }
   claim every found in result {
@@ -52,6 +54,8 @@ pub fn check(study: Experiment, criteria: Criteria) -> List<Findings> {
 fn check_channel(study: Experiment, name: Str, criteria: Criteria) -> Findings {
   claim result.channel == name
   claim rules.no_set_spans_an_event(result, study)
+  claim rules.no_counter_goes_back_in_a_set(result)
+  claim rules.no_set_spans_a_drop(result, study)
   claim rules.has_each_image_once(result, study)
   claim rules.lists_only_the_lacking(result, study)
   claim rules.makes_each_comparison(result, study.assignments.names, criteria.control)
@@ -68,7 +72,7 @@ fn check_channel(study: Experiment, name: Str, criteria: Criteria) -> Findings {
 
   image_sets = sets.divide(shots, tolerance)
   tracker = Tracker(shots, factors.all_in(columns), tolerance)
-  Findings {
+  found = Findings {
     channel: name,
     columns,
     tolerance,
@@ -79,4 +83,7 @@ fn check_channel(study: Experiment, name: Str, criteria: Criteria) -> Findings {
       image_sets, study.assignments.names, criteria.control, tracker,
     ),
   }
+
+  proof rules.drops_divide_sets(found, study)
+  found
 }

@@ -2,10 +2,12 @@
 // them.
 import ./channel { Shot, has_all_data, is_true_to, records_of }
 import ./comparisons { is_made_if_wanted, share_a_set }
+import ./counter { goes_back }
 import ./experiment { Experiment }
 import ./findings { Criteria, Findings }
 import ./service { Event }
 import ./sets { are_comparable, times_placed }
+import ./span
 
 spec fn are_on_one_side(a: Shot, b: Shot, event: Event) -> Bool {
   (a.taken.end <= event.during.start and b.taken.end <= event.during.start)
@@ -16,6 +18,29 @@ spec fn are_on_one_side(a: Shot, b: Shot, event: Event) -> Bool {
 pub spec fn no_set_spans_an_event(found: Findings, study: Experiment) -> Bool {
   every set in found.sets, a in set.shots, b in set.shots, event in study.log.events {
     are_on_one_side(a, b, event)
+  }
+}
+
+// Two images never share a set if the later one has the lower counter.
+pub spec fn no_counter_goes_back_in_a_set(found: Findings) -> Bool {
+  not found.columns.has_lamp_counter or every set in found.sets, a in set.shots, b in set.shots {
+    b.taken.start < a.taken.end or a.lamp_age <= b.lamp_age
+  }
+}
+
+// Nor does a set reach from one record to a later one with a lower counter, whatever channel those
+// two are from and whoever took them.
+pub spec fn no_set_spans_a_drop(found: Findings, study: Experiment) -> Bool {
+  every earlier in study.records, later in study.records {
+    if goes_back(earlier, later)
+        and span.parse(earlier.time) is some(first)
+        and span.parse(later.time) is some(second) {
+      every set in found.sets, a in set.shots, b in set.shots {
+        first.start < a.taken.start or b.taken.end < second.end
+      }
+    } else {
+      true
+    }
   }
 }
 
@@ -63,4 +88,22 @@ pub spec fn follows_criteria(found: Findings, criteria: Criteria) -> Bool {
   found.tolerance.splits_sessions == criteria.splits_sessions
     and found.tolerance.lamp_age
       == if found.columns.has_lamp_counter { criteria.lamp_hours } else { criteria.lamp_days }
+}
+
+pub proof fn drops_divide_sets(found: Findings, study: Experiment) {
+  require no_set_spans_an_event(found, study) and is_true_to_the_records(found, study)
+  claim no_set_spans_a_drop(found, study)
+  claim no_counter_goes_back_in_a_set(found)
+
+  prove no_set_spans_a_drop(found, study)
+  prove every set in found.sets, a in set.shots, b in set.shots {
+    if found.columns.has_lamp_counter and a.taken.end <= b.taken.start { a.lamp_age <= b.lamp_age }
+  } by {
+    earlier = records_of(study, found.channel, a.image)[0]
+    later = records_of(study, found.channel, b.image)[0]
+    prove study.records.has(earlier) and study.records.has(later)
+    prove channel.is_as_recorded(a, earlier, found.columns)
+      and channel.is_as_recorded(b, later, found.columns)
+    prove not goes_back(earlier, later)
+  }
 }
