@@ -1,8 +1,8 @@
 // Works out the conditions under which each image was taken in one color channel, or else what's
 // lacking for that.
-import ./experiment { Experiment }
+import ./experiment { Experiment, image_times, is_session_at }
 import ./records { Record, lamp_column, session_column }
-import ./service { ServiceLog }
+import ./service { ServiceLog, is_last_lamp_change }
 import ./span { Span }
 
 // One image in one channel, with all that's needed to compare it.
@@ -90,11 +90,27 @@ pub spec fn is_as_recorded(shot: Shot, record: Record, columns: Columns) -> Bool
     and (not columns.has_lamp_counter or record.lamp_hours() == shot.lamp_age)
 }
 
-// `found` has the image's records in the channel.
+// The time since the last lamp change began, or since the first image if there's none before it.
+pub spec fn is_dated_age(age: Duration, taken: Span, study: Experiment) -> Bool {
+  events = study.log.events
+  if any event in events { event.is_lamp_change and event.during.end <= taken.start } {
+    any change in events {
+      is_last_lamp_change(change, taken, events) and age == taken.start - change.during.start
+    }
+  } else {
+    image_times(study.records, study.assignments).min() is some(first)
+      and age == taken.start - first
+  }
+}
+
+// `found` has the image's records in the channel. A session or lamp age that they don't give comes
+// from the time.
 pub spec fn is_true_to(shot: Shot, found: [Record], columns: Columns, study: Experiment) -> Bool {
   study.assignments.group_of(shot.image) == shot.group
     and found.size > 0
-    and every record in found { is_as_recorded(shot, record, columns) }
+    and (every record in found { is_as_recorded(shot, record, columns) })
+    and (columns.has_session or is_session_at(shot.session, shot.taken.start, study))
+    and (columns.has_lamp_counter or is_dated_age(shot.lamp_age, shot.taken, study))
 }
 
 pub spec fn has_all_data(
@@ -229,5 +245,7 @@ fn counted_age(record: Record) -> Duration {
 
 // A lamp that's older than the log is dated from the experiment's first image.
 fn dated_age(study: Experiment, taken: Span) -> Duration {
-  taken.start - (study.log.lamp_installed(taken) else study.session_starts[0])
+  claim is_dated_age(result, taken, study)
+
+  taken.start - (study.log.lamp_installed(taken) else study.begun())
 }

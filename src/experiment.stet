@@ -23,6 +23,37 @@ pub type Experiment {
   claim every earlier in @records, later in @records {
     if goes_back(earlier, later) { has_change_between(@log.events, earlier, later) }
   }
+  claim are_session_starts(@session_starts, image_times(@records, @assignments))
+
+// When each of the groups' images was taken, in any channel.
+pub spec fn image_times(all_records: [Record], assignments: Assignments) -> [Moment] {
+  all_records
+    .filter(record => assignments.group_of(record.image) is not none)
+    .filter_map(record => span.parse(record.time)?.start)
+}
+
+// An image begins a session if none was taken in the 4 hours before it.
+pub spec fn begins_session(moment: Moment, times: [Moment]) -> Bool {
+  times.has(moment) and every other in times { moment <= other or moment - other > 4h }
+}
+
+spec fn are_session_starts(starts: [Moment], times: [Moment]) -> Bool {
+  starts.is_sorted()
+    and every moment: Moment { starts.has(moment) == begins_session(moment, times) }
+}
+
+// A session is named by when it began.
+pub spec fn is_session_at(name: Text, moment: Moment, study: Experiment) -> Bool {
+  times = image_times(study.records, study.assignments)
+  any start in times {
+    start <= moment
+      and begins_session(start, times)
+      and (every later in times {
+        not (start < later <= moment and begins_session(later, times))
+      })
+      and span.minute_text(start) == name
+  }
+}
 
 pub fn Experiment.new(
   take all_records: List<Record>,
@@ -62,15 +93,12 @@ pub fn Experiment.new(
       or any earlier in old all_records, later in old all_records { goes_back(earlier, later) }
   }
 
-  var images = Set.of(assignments.by_image.keys()), channels = Set<Text>(), times = List<Moment>()
-  for record in all_records {
-    images.add(record.image)
-    if assignments.group_of(record.image) is none { continue }
+  var images = Set.of(assignments.by_image.keys())
+  for record in all_records { images.add(record.image) }
 
-    channels.add(record.channel)
-    if span.parse(record.time) is some(taken) { times.push(taken.start) }
-  }
-
+  ours = all_records.filter(record => assignments.group_of(record.image) is not none)
+  channels = Set.of(ours.map(record => record.channel))
+  times = ours.filter_map(record => span.parse(record.time)?.start)
   if channels.is_empty() {
     fail InputError {
       message: "no image in the groups has a record: the names have to match exactly",
@@ -86,13 +114,20 @@ pub fn Experiment.new(
     assignments,
     log: ServiceLog(log.events + unlogged_changes),
     unlogged_changes,
-    session_starts: starts_of_sessions(times.sorted()),
+    session_starts: starts_of_sessions(times),
   }
 }
 
-fn starts_of_sessions(times: [Moment]) -> List<Moment> {
+fn starts_of_sessions(unsorted: [Moment]) -> List<Moment> {
+  claim are_session_starts(result, unsorted)
+
+  times = unsorted.sorted()
   var starts = List<Moment>()
   for index, moment in times {
+    invariant starts.is_sorted()
+    invariant every start in starts { times[..index].has(start) and begins_session(start, times) }
+    invariant every done in times[..index] { starts.has(done) or not begins_session(done, times) }
+
     if index == 0 or moment - times[index - 1] > longest_pause { starts.push(moment) }
   }
 
@@ -101,6 +136,23 @@ fn starts_of_sessions(times: [Moment]) -> List<Moment> {
 
 // Names the session of an image that has a group by when that session began.
 pub fn Experiment.session_at(self, moment: Moment) -> Text {
-  begun = @session_starts.partition_point(start => start <= moment)
-  span.minute_text(@session_starts[begun - 1])
+  claim is_session_at(result, moment, self)
+
+  begun = @session_starts.partition_point(each => each <= moment)
+  start = @session_starts[begun - 1]
+  spec times = image_times(@records, @assignments)
+  prove start <= moment and begins_session(start, times)
+  prove every later in @session_starts { not (start < later <= moment) }
+  prove every later in times {
+    not (start < later <= moment and begins_session(later, times))
+  }
+
+  span.minute_text(start)
+}
+
+// When the experiment's first image was taken.
+pub fn Experiment.begun(self) -> Moment {
+  claim image_times(@records, @assignments).min() == result
+
+  @session_starts[0]
 }

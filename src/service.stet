@@ -91,8 +91,24 @@ pub fn ServiceLog.period_name(self, period: Int) -> Text {
 
 pub fn Event.name(self) -> Text { "\"{@description}\" ({@date})" }
 
+pub spec fn is_last_lamp_change(change: Event, taken: Span, events: [Event]) -> Bool {
+  change.is_lamp_change and change.during.end <= taken.start and every other in events {
+    not (other.is_lamp_change and change.during.end < other.during.end <= taken.start)
+  }
+}
+
 // Returns when the lamp that was in use then had been put in, if the log goes back that far.
 pub fn ServiceLog.lamp_installed(self, taken: Span) -> Moment? {
+  claim (result is none) == every event in @events {
+    not (event.is_lamp_change and event.during.end <= taken.start)
+  }
+
+  claim if result is some(installed) {
+    any change in @events {
+      is_last_lamp_change(change, taken, @events) and change.during.start == installed
+    }
+  }
+
   change = try @events[..@period(taken)].last_where(event => event.is_lamp_change)
   change.during.start
 }
