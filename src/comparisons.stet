@@ -1,7 +1,8 @@
 // Which groups the sets connect, and so which comparisons have a fair basis.
 import graph
+import ./factors { Factor }
 import ./sets { ImageSet }
-import ./tracking { Tracked, Tracker }
+import ./tracking { Tracked, Tracker, tracks_wholly }
 
 // `shared_sets` has the position of each set that contains both groups.
 pub data Comparison { first: Text, second: Text, shared_sets: List<Int>, tracked: List<Tracked> }
@@ -43,6 +44,10 @@ pub fn compare_all(
     is_made_if_wanted(result, groups[i], groups[j], control)
   }
 
+  claim every each in result, factor: Factor {
+    tracks_wholly(each.tracked, factor) == tracker.parts(each.first, each.second, factor)
+  }
+
   var comparisons = List<Comparison>()
   for index, second in groups {
     for first in groups[..index] {
@@ -62,6 +67,9 @@ pub fn compare_all(
 fn compare(sets: [ImageSet], first: Text, second: Text, tracker: Tracker) -> Comparison {
   claim result.first == first and result.second == second
   claim result.is_flagged() == not share_a_set(sets, first, second)
+  claim every factor: Factor {
+    tracks_wholly(result.tracked, factor) == tracker.parts(first, second, factor)
+  }
 
   var shared_sets = List<Int>()
   for index, set in sets {

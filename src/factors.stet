@@ -5,7 +5,13 @@ import ./sets { ImageSet, Tolerance }
 
 pub type Factor = setting(index: Size) | service | session | lamp_age
 
+pub spec fn Factor.is_in(self, columns: Columns) -> Bool {
+  if self is :setting(index) { index < columns.settings.size } else { true }
+}
+
 pub fn all_in(columns: Columns) -> List<Factor> {
+  claim every factor: Factor { result.has(factor) == factor.is_in(columns) }
+
   settings = List.filled_by(columns.settings.size, index => Factor.setting(index))
   settings + [Factor.service, Factor.session, Factor.lamp_age]
 }

@@ -47,6 +47,7 @@ pub fn check(study: Experiment, criteria: Criteria) -> List<Findings> {
   claim every found in result { rules.sets_are_comparable(found) }
   claim every found in result { rules.is_true_to_the_records(found, study) }
   claim every found in result { rules.follows_criteria(found, criteria) }
+  claim every found in result { rules.names_what_parts_the_groups(found) }
 
   study.channels.keys().map(name => check_channel(study, name, criteria))
 }
@@ -63,6 +64,7 @@ fn check_channel(study: Experiment, name: Str, criteria: Criteria) -> Findings {
   claim rules.sets_are_comparable(result)
   claim rules.is_true_to_the_records(result, study)
   claim rules.follows_criteria(result, criteria)
+  claim rules.names_what_parts_the_groups(result)
 
   Channel { columns, shots, lacking, .. } = Channel.of(study, name)
   tolerance = Tolerance {
@@ -85,5 +87,6 @@ fn check_channel(study: Experiment, name: Str, criteria: Criteria) -> Findings {
   }
 
   proof rules.drops_divide_sets(found, study)
+  proof rules.sets_stand_for_images(found.sets, shots, tolerance)
   found
 }

@@ -4,10 +4,12 @@ import ./channel { Shot, has_all_data, is_true_to, records_of }
 import ./comparisons { is_made_if_wanted, share_a_set }
 import ./counter { goes_back }
 import ./experiment { Experiment }
+import ./factors { Factor }
 import ./findings { Criteria, Findings }
 import ./service { Event }
-import ./sets { are_comparable, times_placed }
+import ./sets { ImageSet, Tolerance, are_comparable, times_placed }
 import ./span
+import ./tracking { are_apart, tracks_wholly }
 
 spec fn are_on_one_side(a: Shot, b: Shot, event: Event) -> Bool {
   (a.taken.end <= event.during.start and b.taken.end <= event.during.start)
@@ -90,6 +92,17 @@ pub spec fn follows_criteria(found: Findings, criteria: Criteria) -> Bool {
       == if found.columns.has_lamp_counter { criteria.lamp_hours } else { criteria.lamp_days }
 }
 
+// Rule 5: each setting, the session and the lamp age is said to track the treatment exactly when
+// the two groups have no value of it in common.
+pub spec fn names_what_parts_the_groups(found: Findings) -> Bool {
+  placed = found.sets.flat_map(set => set.shots)
+  every each in found.comparisons, factor: Factor {
+    tracks_wholly(each.tracked, factor)
+      == (factor.is_in(found.columns)
+        and are_apart(placed, each.first, each.second, factor, found.tolerance))
+  }
+}
+
 pub proof fn drops_divide_sets(found: Findings, study: Experiment) {
   require no_set_spans_an_event(found, study) and is_true_to_the_records(found, study)
   claim no_set_spans_a_drop(found, study)
@@ -106,4 +119,20 @@ pub proof fn drops_divide_sets(found: Findings, study: Experiment) {
       and channel.is_as_recorded(b, later, found.columns)
     prove not goes_back(earlier, later)
   }
+}
+
+pub proof fn sets_stand_for_images(image_sets: [ImageSet], shots: [Shot], tolerance: Tolerance) {
+  require every set in image_sets, shot in set.shots { shots.has(shot) }
+  require every shot in shots {
+    any set in image_sets { set.shots.has(shot) }
+  }
+
+  spec placed = image_sets.flat_map(set => set.shots)
+  claim every first: Text, second: Text, factor: Factor {
+    are_apart(placed, first, second, factor, tolerance)
+      == are_apart(shots, first, second, factor, tolerance)
+  }
+
+  prove every shot in placed { shots.has(shot) }
+  prove every shot in shots { placed.has(shot) }
 }

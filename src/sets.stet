@@ -59,6 +59,10 @@ pub fn divide(shots: [Shot], tolerance: Tolerance) -> List<ImageSet> {
     every shot in set.shots { shots.has(shot) }
   }
 
+  claim every shot in shots {
+    any set in result { set.shots.has(shot) }
+  }
+
   claim every set in result {
     every a in set.shots {
       every b in set.shots { are_comparable(a, b, tolerance) }
@@ -83,8 +87,16 @@ fn cut(ordered: [Shot], starts_set: [Bool], tolerance: Tolerance) -> List<ImageS
     }
   }
 
+  claim every shot in ordered {
+    any set in result { set.shots.has(shot) }
+  }
+
   var sets = List<ImageSet>()
   for index, shot in ordered {
+    invariant every done in ordered[..index] {
+      any set in sets { set.shots.has(done) }
+    }
+
     invariant every image: Text {
       times_placed(sets, image) == ordered[..index].count(each => each.image == image)
     }

@@ -6,12 +6,66 @@ import ./sets { Tolerance }
 pub type Extent = wholly | partly
 pub data Tracked { factor: Factor, extent: Extent }
 
+pub spec fn have_in_common(a: Shot, b: Shot, factor: Factor, tolerance: Tolerance) -> Bool {
+  match factor {
+    :setting(index) => a.settings.get(index) == b.settings.get(index)
+    :service => a.period == b.period
+    :session => a.session == b.session
+    :lamp_age => a.lamp_age <= b.lamp_age + tolerance.lamp_age
+      and b.lamp_age <= a.lamp_age + tolerance.lamp_age
+  }
+}
+
+// Whether both groups have images, and none of one has the factor in common with any of the other.
+pub spec fn are_apart(
+  shots: [Shot],
+  first: Text,
+  second: Text,
+  factor: Factor,
+  tolerance: Tolerance,
+) -> Bool {
+  (any shot in shots { shot.group == first })
+    and (any shot in shots { shot.group == second })
+    and every a in shots, b in shots {
+      a.group != first or b.group != second or not have_in_common(a, b, factor, tolerance)
+    }
+}
+
+pub spec fn tracks_wholly(tracked: [Tracked], factor: Factor) -> Bool {
+  any each in tracked { each.factor == factor and each.extent is :wholly }
+}
+
 // An image's value for any factor, in a form that sorts. Each factor uses one of the fields.
 data Level { label: Text = "", period: Int = 0, age: Duration = 0s }
 
 Level is Ordered
 
+spec fn is_level_of(level: Level, factor: Factor, shot: Shot) -> Bool {
+  match factor {
+    :setting(index) =>
+      shot.settings.get(index) == level.label and level.period == 0 and level.age == 0s
+    :service => level == Level { period: shot.period }
+    :session => level == Level { label: shot.session }
+    :lamp_age => level == Level { age: shot.lamp_age }
+  }
+}
+
+spec fn are_levels_of(levels: [Level], shots: [Shot], group: Text, factor: Factor) -> Bool {
+  (every level in levels {
+    any shot in shots { shot.group == group and is_level_of(level, factor, shot) }
+  })
+    and every shot in shots {
+      shot.group != group or any level in levels { is_level_of(level, factor, shot) }
+    }
+}
+
+spec fn have_no_match(first: [Level], second: [Level], tolerance: Tolerance) -> Bool {
+  every a in first, b in second { not a.matches(b, tolerance) }
+}
+
 fn level_of(factor: Factor, shot: Shot) -> Level {
+  claim is_level_of(result, factor, shot)
+
   match factor {
     :setting(index) => Level { label: shot.settings[index] }
     :service => Level { period: shot.period }
@@ -33,20 +87,90 @@ pub type Tracker {
   tolerance: Tolerance,
   levels: Map<(Text, Factor), List<Level>>,
 }
+  claim every _, each in @levels { each.size > 0 and each.is_sorted() }
+
+pub spec fn Tracker.parts(self, first: Text, second: Text, factor: Factor) -> Bool {
+  @all_factors.has(factor)
+    and @levels.get((first, factor)) is some(ours)
+    and @levels.get((second, factor)) is some(theirs)
+    and have_no_match(ours, theirs, @tolerance)
+}
 
 pub fn Tracker.new(shots: [Shot], all_factors: [Factor], tolerance: Tolerance) -> Tracker {
+  claim every first: Text, second: Text, factor: Factor {
+    result.parts(first, second, factor)
+      == (all_factors.has(factor) and are_apart(shots, first, second, factor, tolerance))
+  }
+
   var levels = Map<(Text, Factor), List<Level>>()
-  for group, members in shots.group_by(shot => shot.group) {
-    for factor in all_factors {
-      levels[(group, factor)] = members.map(shot => level_of(factor, shot)).sorted()
+  by_group = shots.group_by(shot => shot.group)
+  groups = by_group.keys()
+  for index, group in groups {
+    for at, factor in all_factors {
+      invariant every key, each in levels {
+        each.size > 0 and each.is_sorted() and are_levels_of(each, shots, key.0, key.1)
+      }
+
+      invariant every done in groups[..index], each in all_factors { levels.has((done, each)) }
+      invariant every each in all_factors[..at] { levels.has((group, each)) }
+
+      members = by_group[group]
+      prove every shot in members { shots.has(shot) and shot.group == group }
+      prove every shot in shots { shot.group != group or members.has(shot) }
+      found = levels_of(members, factor)
+      prove are_levels_of(found, shots, group, factor)
+      levels[(group, factor)] = found
     }
   }
 
-  Tracker { all_factors, tolerance, levels }
+  prove every shot in shots, factor in all_factors { levels.has((shot.group, factor)) }
+  tracker = Tracker { all_factors, tolerance, levels }
+  prove every first: Text, second: Text, factor: Factor {
+    tracker.parts(first, second, factor)
+      == (all_factors.has(factor) and are_apart(shots, first, second, factor, tolerance))
+  } by {
+    if tracker.levels.get((first, factor)) is some(ours)
+        and tracker.levels.get((second, factor)) is some(theirs) {
+      levels_stand_for_images(ours, theirs, shots, first, second, factor, tolerance)
+    }
+  }
+
+  tracker
+}
+
+fn levels_of(members: [Shot], factor: Factor) -> List<Level> {
+  claim result.size == members.size and result.is_sorted()
+  claim every level in result {
+    any shot in members { is_level_of(level, factor, shot) }
+  }
+
+  claim every shot in members {
+    any level in result { is_level_of(level, factor, shot) }
+  }
+
+  members.map(shot => level_of(factor, shot)).sorted()
+}
+
+proof fn levels_stand_for_images(
+  ours: [Level],
+  theirs: [Level],
+  shots: [Shot],
+  first: Text,
+  second: Text,
+  factor: Factor,
+  tolerance: Tolerance,
+) {
+  require ours.size > 0 and are_levels_of(ours, shots, first, factor)
+  require theirs.size > 0 and are_levels_of(theirs, shots, second, factor)
+  claim have_no_match(ours, theirs, tolerance) == are_apart(shots, first, second, factor, tolerance)
 }
 
 // A group that has no usable image has no levels, and nothing tracks it.
 pub fn Tracker.between(self, first: Text, second: Text) -> List<Tracked> {
+  claim every factor: Factor {
+    tracks_wholly(result, factor) == @parts(first, second, factor)
+  }
+
   @all_factors.filter_map(factor => {
     ours = try @levels.get((first, factor))
     theirs = try @levels.get((second, factor))
@@ -58,13 +182,20 @@ pub fn Tracker.between(self, first: Text, second: Text) -> List<Tracked> {
 // than half of each group can be matched in the other. Shares count and not numbers, so that groups
 // of different sizes can still be balanced. Both lists are sorted.
 fn extent_of(first: [Level], second: [Level], tolerance: Tolerance) -> Extent? {
-  // Groups that have nothing in common are always reported.
-  claim if every a in first, b in second { not a.matches(b, tolerance) } { result == :wholly }
+  proved require first.is_sorted() and second.is_sorted()
+  claim (result == :wholly) == have_no_match(first, second, tolerance)
 
   // Lay both groups along a line of the same length, each image taking an equal part of it.
   length = first.size * second.size
   var first_at = 0, second_at = 0, matched = 0
   while first_at < length and second_at < length {
+    invariant matched >= 0 and first_at >= 0 and second_at >= 0
+    invariant matched == 0 or not have_no_match(first, second, tolerance)
+    invariant matched > 0 or every a in 0..first.size, b in 0..second.size {
+      not first[a].matches(second[b], tolerance)
+        or (first_at <= a * second.size and second_at <= b * first.size)
+    }
+
     (i, j) = (first_at / second.size, second_at / first.size)
     (first_left, second_left) = ((i + 1) * second.size - first_at, (j + 1) * first.size - second_at)
     if first[i].matches(second[j], tolerance) {
