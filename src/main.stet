@@ -10,6 +10,7 @@ import ./groups
 import ./listing
 import ./records
 import ./report
+import ./rules
 import ./service
 import ./sheet { InputError, Sheet }
 
@@ -62,11 +63,7 @@ fn read_experiment(options: Options) -> Experiment {
 }
 
 fn exit_code(channels: [Findings]) -> u8 {
-  claim (result == 0) == every found in channels {
-    found.lacking.size == 0
-      and found.strays.size == 0
-      and every each in found.comparisons { each.shared_sets.size > 0 and each.tracked.size == 0 }
-  }
+  claim (result == 0) == rules.has_nothing_to_warn_of(channels)
 
   if channels.any(found => found.has_warnings()) { 1 } else { 0 }
 }
@@ -75,7 +72,34 @@ fn report_error(code: u8, message: Str) -> u8 {
   io.report(code, "scopecheck: {system.unquoted_line(message)}")
 }
 
+spec fn are_asked_for(criteria: Criteria, options: Options) -> Bool {
+  criteria.lamp_hours == options.lamp_hours * 1h
+    and criteria.lamp_days == options.lamp_days * 24h
+    and criteria.splits_sessions == options.split_sessions
+    and criteria.control == options.control
+}
+
 fn main() -> u8 {
+  // What's checked is the experiment that was read, by the limits that were asked for.
+  claim before findings.check(checked, asked) {
+    (last read_experiment returned read and identical(read, checked))
+      and (last cli.read<Options> returned given and are_asked_for(asked, given))
+  }
+
+  // Either form of output is written from what the check found.
+  claim before report.write(_, shown) {
+    last findings.check returned found and identical(found, shown)
+  }
+
+  claim before listing.write(_, shown) {
+    last findings.check returned found and identical(found, shown)
+  }
+
+  // Once the options are read, it only exits with 0 after a check that found nothing to warn of.
+  claim result != 0
+    or not (cli.read<Options> returned _)
+    or (last findings.check returned found and rules.has_nothing_to_warn_of(found))
+
   options = cli.read<Options>("scopecheck") catch e { return cli.report(e) }
   study = read_experiment(options) catch e { return report_error(2, e.message) }
   criteria = Criteria {

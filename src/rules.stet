@@ -103,6 +103,15 @@ pub spec fn names_what_parts_the_groups(found: Findings) -> Bool {
   }
 }
 
+// Rule 6: this is what an exit code of 0 stands for.
+pub spec fn has_nothing_to_warn_of(channels: [Findings]) -> Bool {
+  every found in channels {
+    found.lacking.size == 0
+      and found.strays.size == 0
+      and every each in found.comparisons { each.shared_sets.size > 0 and each.tracked.size == 0 }
+  }
+}
+
 pub proof fn drops_divide_sets(found: Findings, study: Experiment) {
   require no_set_spans_an_event(found, study) and is_true_to_the_records(found, study)
   claim no_set_spans_a_drop(found, study)
