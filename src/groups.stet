@@ -7,10 +7,21 @@ pub data Assignments {
 }
 
 pub fn read(source: Sheet) -> Assignments {
+  // No image's group is left out of the comparisons.
+  claim if succeeds {
+    every _, group in result.by_image {
+      if group is some(name) { result.names.has(name) }
+    }
+  }
+
   image_column = source.column("image")
   group_column = source.column("group")
   var names = Set<Text>(), by_image = Map<Text, Text?>()
   for row in source.rows {
+    invariant every _, each in by_image {
+      if each is some(name) { names.has(name) }
+    }
+
     image = source.required(row, image_column)
     group = row.cells[group_column]
     edit assigned = by_image.get_or_insert(image, none)
@@ -30,4 +41,8 @@ pub fn read(source: Sheet) -> Assignments {
   Assignments { names: names.keys(), by_image }
 }
 
-pub fn Assignments.group_of(self, image: Str) -> Text? { try @by_image.get(image) }
+pub fn Assignments.group_of(self, image: Str) -> Text? {
+  claim result == if @by_image.has(image) { @by_image[image] } else { none }
+
+  try @by_image.get(image)
+}

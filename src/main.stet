@@ -95,9 +95,10 @@ fn main() -> u8 {
     last findings.check returned found and identical(found, shown)
   }
 
-  // Once the options are read, it only exits with 0 after a check that found nothing to warn of.
+  // Apart from --help, which fails the reading of options, it only exits with 0 after a check that
+  // found nothing to warn of.
   claim result != 0
-    or not (cli.read<Options> returned _)
+    or (cli.read<Options> failed _)
     or (last findings.check returned found and rules.has_nothing_to_warn_of(found))
 
   options = cli.read<Options>("scopecheck") catch e { return cli.report(e) }

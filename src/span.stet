@@ -10,6 +10,8 @@ pub const expected_form = "write it as 2026-03-09 or 2026-03-09 14:30, with no t
 pub fn Span.is_before(self, other: Span) -> Bool { @end <= other.start }
 
 pub fn Span.overlaps(self, other: Span) -> Bool {
+  claim result == (@start < other.end and other.start < @end)
+
   not @is_before(other) and not other.is_before(self)
 }
 
