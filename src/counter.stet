@@ -4,8 +4,7 @@ import ./records { Record }
 import ./service { Event, ServiceLog }
 import ./span { Span }
 
-data Reading { channel: Text, taken: Span, time: Text, hours: Duration }
-  where taken.start < taken.end
+data Reading { channel: Str, taken: Span, time: Str, hours: Duration } where taken.start < taken.end
 
 // The lamp was changed at some time between these two readings.
 data Drop { before: Reading, after: Reading } where before.taken.end <= after.taken.start
@@ -70,7 +69,7 @@ pub fn unlogged_changes(all_records: [Record], log: ServiceLog) -> List<Event> {
     }
 
     found = drops_in(run)
-    mixed.extend(mixed_days(run, merged(found)))
+    if found.size > 0 { mixed.extend(mixed_days(run, merged(found))) }
     drops.append(found)
   }
 

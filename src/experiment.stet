@@ -27,9 +27,9 @@ pub type Experiment {
 
 // When each of the groups' images was taken, in any channel.
 pub spec fn image_times(all_records: [Record], assignments: Assignments) -> [Moment] {
-  all_records
-    .filter(record => assignments.group_of(record.image) is not none)
-    .filter_map(record => span.parse(record.time)?.start)
+  all_records.filter_map(record => {
+    if assignments.group_of(record.image) is none { none } else { span.parse(record.time)?.start }
+  })
 }
 
 // An image begins a session if none was taken in the 4 hours before it.
@@ -93,12 +93,17 @@ pub fn Experiment.new(
       or any earlier in old all_records, later in old all_records { goes_back(earlier, later) }
   }
 
-  var images = Set.of(assignments.by_image.keys())
-  for record in all_records { images.add(record.image) }
+  var images = Set.of(assignments.by_image.keys()), channels = Set<Text>(), times = List<Moment>()
+  for index, record in all_records {
+    invariant times == image_times(all_records[..index], assignments)
 
-  ours = all_records.filter(record => assignments.group_of(record.image) is not none)
-  channels = Set.of(ours.map(record => record.channel))
-  times = ours.filter_map(record => span.parse(record.time)?.start)
+    images.add(record.image)
+    if assignments.group_of(record.image) is none { continue }
+
+    channels.add(record.channel)
+    if span.parse(record.time) is some(taken) { times.push(taken.start) }
+  }
+
   if channels.is_empty() {
     fail InputError {
       message: "no image in the groups has a record: the names have to match exactly",
