@@ -187,7 +187,7 @@ fn runs_of(readings: [Reading], log: ServiceLog) -> List<List<Reading>> {
 fn in_order(run: [Reading]) -> List<Reading> {
   claim is_in_order(result) and is_permutation(result, run)
 
-  run.sorted_by(each => (each.taken.end, each.hours))
+  run.sorted_by(each => (each.taken.end, each.taken.start, each.hours))
 }
 
 // Pairs each reading with the last higher one that's wholly before it. That needn't be its
@@ -209,10 +209,17 @@ fn drops_in(run: [Reading]) -> List<Drop> {
       if is_drop(before, done) { has_drop_within(drops, before, done) }
     }
 
+    links.push(last_higher(run, links, index, after.hours))
+
+    // The lowest reading of one time shows all that the others could. Searching for each of them
+    // would make a large day slow.
+    if index > 0 and run[index - 1].taken == after.taken and run[index - 1].hours <= after.hours {
+      continue
+    }
+
     earlier_count = run.partition_point(other => other.taken.is_before(after.taken))
     at = last_higher(run, links, earlier_count, after.hours)
     if at >= 0 { drops.push(Drop { before: run[at], after }) }
-    links.push(last_higher(run, links, index, after.hours))
   }
 
   drops

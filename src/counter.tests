@@ -52,3 +52,10 @@ test "a new lamp's later readings are no further change" {
   rows = ["GFP,2026-03-02,9", "GFP,2026-03-03,30", "GFP,2026-03-04,1", "GFP,2026-03-05,20"]
   expect changes(rows) == ["between 2026-03-03 and 2026-03-04"]
 }
+
+test "a long drop counts toward the last change within it, whatever the order of the rows" {
+  green = ["GFP,2026-03-02,9", "GFP,2026-03-09,1"]
+  blue = ["DAPI,2026-03-01,9", "DAPI,2026-03-04,5", "DAPI,2026-03-09,1"]
+  expect changes(each(green[..] + blue, blue[..] + green))
+    == ["between 2026-03-01 and 2026-03-04", "between 2026-03-04 and 2026-03-09"]
+}

@@ -2,13 +2,16 @@
 # Runs the built program on 50,000 images in three channels, far more than one student takes.
 set -eu
 
-# Images are a second apart. With "jumpy", the lamp's counter goes back at every other one.
+# Images are a second apart. With "jumpy", the lamp's counter goes back at every other one. With
+# "falling", it goes back at each of the first half, and the rest are higher and have only a date.
 write_records() {
   awk -v counter="$1" 'BEGIN {
     print "image,group,channel,time,exposure,gain,lamp_hours"
     for (i = 0; i < 50000; i++) {
       time = sprintf("2026-03-02 %02d:%02d:%02d", i / 3600, i / 60 % 60, i % 60)
       hours = counter == "jumpy" ? i % 2 : int(i / 100)
+      if (counter == "falling") hours = i < 25000 ? 25000 - i : 30000
+      if (counter == "falling" && i >= 25000) time = "2026-03-03"
       for (c = 0; c < 3; c++) print "i" i ",g" i % 4 ",c" c "," time ",200," i % 3 "," hours
     }
   }' > records.csv
@@ -31,4 +34,7 @@ check 0
 grep -q 'c2: no warnings' report
 
 write_records jumpy
+check 1
+
+write_records falling
 check 1
