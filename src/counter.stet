@@ -80,15 +80,10 @@ pub fn unlogged_changes(all_records: [Record], log: ServiceLog) -> List<Event> {
       has_change_between(events, earlier, later)
     }
   } by {
-    prove reading_of(earlier) is not none and reading_of(later) is not none
     if reading_of(earlier) is some(before) and reading_of(later) is some(after) {
-      prove readings.has(before) and readings.has(after)
-      prove is_drop(before, after) and before.channel == after.channel
-      prove not any event in log.events { is_change_between(event, before.taken, after.taken) }
       prove any run in runs { run.has(before) and run.has(after) }
       prove has_drop_within(drops, before, after)
       prove has_drop_within(changes, before, after)
-      prove any event in events { is_change_between(event, before.taken, after.taken) }
     }
   }
 
@@ -204,7 +199,6 @@ fn drops_in(run: [Reading]) -> List<Drop> {
 
   var links = List<Int>(), drops = List<Drop>()
   for index, after in run {
-    invariant links.size == index and are_links(run, links)
     invariant every before in run, done in run[..index] {
       if is_drop(before, done) { has_drop_within(drops, before, done) }
     }
@@ -242,7 +236,7 @@ fn last_higher(run: [Reading], links: [Int], count: Int, hours: Duration) -> Int
 
   var at = count - 1
   while at >= 0 and run[at].hours <= hours {
-    invariant -1 <= at < count
+    // A link only skips readings that are no higher than the one it's from.
     invariant every skipped in at + 1..count { run[skipped].hours <= hours }
 
     at = links[at]

@@ -147,7 +147,6 @@ pub fn Experiment.session_at(self, moment: Moment) -> Text {
   start = @session_starts[begun - 1]
   spec times = image_times(@records, @assignments)
   prove start <= moment and begins_session(start, times)
-  prove every later in @session_starts { not (start < later <= moment) }
   prove every later in times {
     not (start < later <= moment and begins_session(later, times))
   }

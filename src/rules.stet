@@ -1,5 +1,5 @@
-// The rules in NOTES.md, as they apply to what's found in one channel. `findings.check` claims
-// them.
+// The rules in NOTES.md. `findings.check` claims rules 1 to 5 of what it finds in each channel, and
+// main claims rule 6.
 import ./channel { Shot, has_all_data, is_true_to, records_of }
 import ./comparisons { is_made_if_wanted, share_a_set }
 import ./counter { goes_back }
@@ -112,6 +112,7 @@ pub spec fn has_nothing_to_warn_of(channels: [Findings]) -> Bool {
   }
 }
 
+// The experiment's log has a lamp change within every drop, and no set spans an event.
 pub proof fn drops_divide_sets(found: Findings, study: Experiment) {
   require no_set_spans_an_event(found, study) and is_true_to_the_records(found, study)
   claim no_set_spans_a_drop(found, study)
@@ -130,6 +131,7 @@ pub proof fn drops_divide_sets(found: Findings, study: Experiment) {
   }
 }
 
+// Tracking is worked out from the channel's images, and rule 5 speaks of those in its sets.
 pub proof fn sets_stand_for_images(image_sets: [ImageSet], shots: [Shot], tolerance: Tolerance) {
   require every set in image_sets, shot in set.shots { shots.has(shot) }
   require every shot in shots {

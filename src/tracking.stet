@@ -118,7 +118,6 @@ pub fn Tracker.new(shots: [Shot], all_factors: [Factor], tolerance: Tolerance) -
       prove every shot in members { shots.has(shot) and shot.group == group }
       prove every shot in shots { shot.group != group or members.has(shot) }
       found = levels_of(members, factor)
-      prove are_levels_of(found, shots, group, factor)
       levels[(group, factor)] = found
     }
   }
