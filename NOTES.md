@@ -9,16 +9,22 @@
   there's no counter. Both are guesses that suit an arc lamp, and both are options.
 - **Which entries in the service log matter?** All but notes. A lamp change that's worded in an
   unexpected way then still divides the sets.
+- **Which side of an unlogged lamp change is an image with no counter on,** if it's from the same
+  day as a reading next to the change that has only a date? That reading's side, unless a counter
+  shows that the day may have had both lamps. Logging the change, with its time, settles it.
+- **Do all channels share one lamp?** The records don't say. A reading is only compared with others
+  of its own channel, but a change that's found divides the images in all of them.
 - **What's a stray image?** One whose set holds no other group, and isn't its own group's main set.
 
 ## Rules that must always hold
 1. Images taken on opposite sides of a lamp change never share a set. If I can't tell which side an
-   image is on, it's in no set.
-2. Each of my images is in exactly one set per color channel, or is listed as lacking data.
+   image is on, it's in no set. Two images never share a set if the later one has the lower counter.
+2. Each of my images is in exactly one set per color channel, or is listed as lacking data. One that
+   has all its data is never listed.
 3. A comparison is flagged whenever no set contains both groups, and only then.
 4. Images in one set have the same settings, and a lamp age within the limit. A value that's missing
    never counts as a match.
-5. I'm warned when my groups have no setting, session or lamp age in common.
+5. I'm warned of each setting, session or lamp age of which two groups have no value in common.
 6. The checker never exits with 0 when it has something to warn me about.
 
 ## Other rules

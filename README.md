@@ -60,23 +60,40 @@ no time zone. They can be in a `date` column, a `time` column, or split between 
 - A comparison has **no fair basis** if no set contains both groups.
 
 ## What's proved, and what's tested
-These are proved, for any records, groups and log once they've been read:
+These are proved of what the command finds, for any records, groups and log once they've been read.
+src/rules.stet states them.
 - Images on opposite sides of a lamp change or other service event never share a set, and an image
   that could be on either side is in none.
-- In each channel, each image is in exactly one set, or is listed once as lacking data.
+- Two images never share a set if the later one has the lower `lamp_hours`. Nor does any set reach
+  from one record to a later one of the same channel with a lower counter, whoever took those two.
+  "Later" means that the written times show it, so `2026-03-09` and `2026-03-09 14:30` have no
+  order.
+- In each channel, each image is in exactly one set, or is listed once as lacking data. It's only
+  listed if it lacks something named above, its time or lamp hours can't be read, its records
+  disagree, or the channel has no settings.
 - Every pair of groups is compared (with `--control`, every pair that includes it), and is flagged
   exactly when no set contains both.
-- Images in one set have the same settings, and lamp ages within the limit. An image is only placed
-  if its record has a value for each setting that's compared.
-- The exit code that's chosen for a report is 0 exactly when nothing was found to be flagged, stray,
-  lacking data or tracking the treatment.
+- Images in one set have the same settings, and lamp ages within the limit that you asked for. Each
+  image's group, time, settings, session and lamp age are the ones in your files. A session or lamp
+  age that the records don't give is worked out from the times, as NOTES.md says.
+- In each comparison, each setting, the session and the lamp age is found to track the treatment
+  (and not just partly) exactly when both groups have images in sets, and those have no value of it
+  in common.
+- Once its options are accepted, the command only exits with 0 after a check that found nothing to
+  be flagged, stray, lacking data or tracking the treatment.
 
-The rest is only tested:
-- Reading the files and their times, matching records to images and channels, working out sessions
-  and lamp ages, noticing a counter that went back, and writing the report.
-- That images aren't split up or listed as lacking data without need. The whole command is compared
-  with a simple model on generated experiments.
-- Finding strays, the groups that the sets connect, and what tracks the treatment. Of that, it's
-  only proved that two lists of values with nothing in common count as tracking.
+The proofs stop at what the check is given and what it finds, and don't rule out a crash. The rest
+is only tested:
+- Reading the files, their times and their lamp hours, telling notes and lamp changes by their
+  wording, and writing the report and the CSV, with their names for sessions and reasons for lacking
+  data.
+- Just where a lamp change that nobody logged is put, and so which images lack data because of it.
+  It's proved that each drop in a counter has a change, and that none is added if no counter drops.
+- That sets aren't split without need.
+- Finding strays, the groups that the sets connect, and what partly tracks the treatment.
+
+The whole command is compared with a slow model on generated experiments, which have times of day,
+counters, sessions, notes and options. That covers the sets, strays, verdicts, tracking and exit
+code.
 
 100,000 images in three channels, with four groups, take about 4 seconds and 1 GB of memory.
