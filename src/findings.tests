@@ -148,3 +148,29 @@ test "a day stays in doubt when another channel puts the change at its start" {
     """)
   expect set_names(check(study, usual)[0]) == ["a"]
 }
+
+// The other person's readings leave open whether the change was on March 2, March 5 or in between.
+test "an image with no counter is in no set if the lamp may have been changed on its day" {
+  day = each("2026-03-02", "2026-03-05")
+  study = experiment_of("""
+    image,group,channel,time,gain,lamp_hours
+    old_lamp,,GFP,2026-03-02,1,200
+    new_lamp,,GFP,2026-03-05,1,1
+    before,control,DIC,2026-03-01 19:00,1,
+    morning,control,DIC,{day} 08:00,1,
+    evening,treated,DIC,{day} 19:00,1,
+    after,treated,DIC,2026-03-06 08:00,1,
+    """)
+  expect set_names(check(study, usual)[0]) == ["before", "after"]
+}
+
+test "a change that another channel shows parts the two lamps' images from its day" {
+  study = experiment_of("""
+    image,group,channel,date,gain,lamp_hours
+    a,,DAPI,2026-03-01,1,20
+    b,,DAPI,2026-03-02,1,1
+    old_lamp,control,GFP,2026-03-02,1,21
+    new_lamp,treated,GFP,2026-03-02,1,1
+    """)
+  expect set_names(check(study, usual)[0]) == ["new_lamp"]
+}
