@@ -90,9 +90,12 @@ table Precision | unit: Duration | size: Size {
   second        | 1s             | 19
 }
 
+// One lamp lights them all, but its counter isn't recorded for the last.
+type Color = red | green | uncounted
+
 // What really happened: a pause, in which the lamp burned for `burned` hours, and then an image.
-data Step { pause: Pause, burned: Hours, is_red: Bool, precision: Precision }
-data Truth { channel: Text, is_new_lamp: Bool, hours: Int, written: Text, from: Int, to: Int }
+data Step { pause: Pause, burned: Hours, color: Color, precision: Precision }
+data Truth { color: Color, is_new_lamp: Bool, hours: Int, written: Text, from: Int, to: Int }
 
 fn history(old_lamp: [Step], new_lamp: [Step]) -> List<Truth> {
   var now = at("2026-03-01").start, hours = 3, images = List<Truth>()
@@ -103,7 +106,7 @@ fn history(old_lamp: [Step], new_lamp: [Step]) -> List<Truth> {
     unit = step.precision.unit.seconds()
     from = now.seconds() / unit * unit
     images.push(Truth {
-      channel: if step.is_red { "R" } else { "G" },
+      color: step.color,
       is_new_lamp: index >= old_lamp.size,
       hours,
       written: "{now}".first_bytes(step.precision.size),
@@ -116,20 +119,25 @@ fn history(old_lamp: [Step], new_lamp: [Step]) -> List<Truth> {
 }
 
 // This knows when the lamp was really changed, and not how the checker looks for that.
-test "once a channel's counter shows an unlogged change, none of its sets has both lamps" (
+test "once a counter shows an unlogged change, no set in any channel has both lamps" (
   old_lamp: List<Step>,
   new_lamp: List<Step>,
 ) {
   images = history(old_lamp, new_lamp)
+  counted = images.filter(each => each.color is not :uncounted)
+  is_shown = counted.any(a => {
+    counted.any(b => a.color == b.color and a.to <= b.from and a.hours > b.hours)
+  })
+
+  if not is_shown { return }
+
   var rows = "image,group,channel,time,gain,lamp_hours\nx,x,DIC,,1,\ny,y,DIC,,1,\n"
   for index, each in images {
-    rows.add("{index},x,{each.channel},{each.written},1,{each.hours}\n")
+    hours = if each.color is :uncounted { "" } else { "{each.hours}" }
+    rows.add("{index},x,{each.color.name},{each.written},1,{hours}\n")
   }
 
   for found in check(experiment_of(rows), usual) {
-    ours = images.filter(each => each.channel == found.channel)
-    if not ours.any(a => ours.any(b => a.to <= b.from and a.hours > b.hours)) { continue }
-
     for set in found.sets {
       members = set.shots.map(shot => images[shot.image.to_int() else panic("it's numbered")])
       expect members.all(each => each.is_new_lamp == members[0].is_new_lamp)
