@@ -9,9 +9,6 @@
   there's no counter. Both are guesses that suit an arc lamp, and both are options.
 - **Which entries in the service log matter?** All but notes. A lamp change that's worded in an
   unexpected way then still divides the sets.
-- **Which side of an unlogged lamp change is an image with no counter on,** if it's from the same
-  day as a reading next to the change that has only a date? That reading's side, unless a counter
-  shows that the day may have had both lamps. Logging the change, with its time, settles it.
 - **Do all channels share one lamp?** The records don't say. A reading is only compared with others
   of its own channel, but a change that's found divides the images in all of them.
 - **What's a stray image?** One whose set holds no other group, and isn't its own group's main set.
@@ -50,8 +47,11 @@
 - A counter that goes back by any amount, between any two readings of one channel, with no lamp
   change logged there, counts as one in every channel. The report mentions it, but by itself it
   isn't a warning. Drops that overlap in time are one change, in the time that they have in common.
-- Such a change is put in the gap between its two readings. If one has only a date, and that day has
-  a reading that fits the other lamp, the change covers the day too, and its images lack data.
+- Such a change is put in the gap between its two readings. If one has only a date, the change may
+  have come on that day. An image from that day then lacks data, in any channel, unless its record's
+  own counter can't be the other lamp's. They all do if a channel that shows the drop has a reading
+  on that day that fits the other lamp. Logging the change, with its time, settles it.
+- A lamp is taken not to have been changed within the minute or second of a reading.
 - Where lamp age drifts past the limit, the closest images are joined first, so that the sets are
   cut at wide gaps. Two images within the limit can therefore be in different sets.
 - A group's main set has the most of its images among the sets that it shares with another group,

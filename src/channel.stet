@@ -124,6 +124,7 @@ pub spec fn has_all_data(
     and (every record in found { record == found[0] })
     and span.parse(found[0].time) is some(taken)
     and (every event in study.log.events { not event.during.overlaps(taken) })
+    and study.change_in_doubt(taken, found[0].lamp_hours()) is none
     and columns.settings.size > 0
     and (every name in columns.settings { found[0].values.has(name) })
     and (not columns.has_session or found[0].values.has(session_column))
@@ -213,6 +214,8 @@ fn shot_of(study: Experiment, columns: Columns, image: Str, found: [Record]) -> 
   if found.any(other => other != record) { fail Lack.records_disagree }
   if columns.settings.is_empty() { fail Lack.no_settings }
 
+  prove every other in found { other.lamp_hours() == record.lamp_hours() }
+
   taken = span.parse(record.time) else {
     if records.is_missing(record.time) { fail Lack.missing("time") }
     fail Lack.unreadable("time", record.time)
@@ -220,7 +223,7 @@ fn shot_of(study: Experiment, columns: Columns, image: Str, found: [Record]) -> 
 
   if study.log.event_during(taken) is some(event) { fail Lack.during_event(event.name()) }
 
-  Shot {
+  shot = Shot {
     image,
     group,
     taken,
@@ -233,6 +236,13 @@ fn shot_of(study: Experiment, columns: Columns, image: Str, found: [Record]) -> 
     },
     lamp_age: if columns.has_lamp_counter { counted_age(record) } else { dated_age(study, taken) },
   }
+
+  // This comes last, so that a counter that was left blank is given as the reason.
+  if study.change_in_doubt(taken, record.lamp_hours()) is some(change) {
+    fail Lack.during_event(change.name())
+  }
+
+  shot
 }
 
 fn value(record: Record, column: Str) -> Text {

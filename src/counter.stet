@@ -9,6 +9,24 @@ data Reading { channel: Str, taken: Span, time: Str, hours: Duration } where tak
 // The lamp was changed at some time between these two readings.
 data Drop { before: Reading, after: Reading } where before.taken.end <= after.taken.start
 
+// A reading with only a date can be from any time of its day, so the change next to it may have
+// come on that day. Only its own counter can then show that an image had that reading's lamp.
+pub type UnsureDay { pub readonly change: Event, same_lamp: Bound }
+
+// A counter only rises. So one that's above the new lamp's first reading, on an earlier day, is the
+// old lamp's, and one that's below the old lamp's last reading, on a later day, is the new lamp's.
+type Bound = above(Duration) | below(Duration)
+
+pub fn UnsureDay.is_settled_by(self, counter: Duration?) -> Bool {
+  hours = counter else return false
+  match @same_lamp {
+    :above(new_lamp) => hours > new_lamp
+    :below(old_lamp) => hours < old_lamp
+  }
+}
+
+pub data Unlogged { changes: List<Event>, unsure_days: Map<Span, List<UnsureDay>> }
+
 // Whether the later of two records in one channel has the lower counter.
 pub spec fn goes_back(earlier: Record, later: Record) -> Bool {
   earlier.channel == later.channel
@@ -44,16 +62,17 @@ spec fn has_drop_within(drops: [Drop], before: Reading, after: Reading) -> Bool 
 
 // Other people's records count too. Each channel is followed by itself, since it may have a light
 // source of its own, but a change that's found divides the images in all of them.
-pub fn unlogged_changes(all_records: [Record], log: ServiceLog) -> List<Event> {
+pub fn unlogged_changes(all_records: [Record], log: ServiceLog) -> Unlogged {
   // No drop is missed.
   claim every earlier in all_records, later in all_records {
     if goes_back(earlier, later) {
-      has_change_between(log.events, earlier, later) or has_change_between(result, earlier, later)
+      has_change_between(log.events, earlier, later)
+        or has_change_between(result.changes, earlier, later)
     }
   }
 
   // No change is made up where the counters never go back.
-  claim result.size == 0
+  claim (result.changes.size == 0 and result.unsure_days.size == 0)
     or any earlier in all_records, later in all_records { goes_back(earlier, later) }
 
   readings = all_records.filter_map(record => reading_of(record))
@@ -87,7 +106,23 @@ pub fn unlogged_changes(all_records: [Record], log: ServiceLog) -> List<Event> {
     }
   }
 
-  events
+  Unlogged { changes: events, unsure_days: unsure_days(changes, events) }
+}
+
+// `events` has the event for each change.
+fn unsure_days(changes: [Drop], events: [Event]) -> Map<Span, List<UnsureDay>> {
+  claim changes.size > 0 or result.size == 0
+
+  var days = Map<Span, List<UnsureDay>>()
+  for index, Drop { before, after } in changes {
+    ends = [(before.taken, Bound.above(after.hours)), (after.taken, Bound.below(before.hours))]
+    for (taken, same_lamp) in ends {
+      if taken != taken.day() { continue }
+      days.get_or_insert(taken, []).push(UnsureDay { change: events[index], same_lamp })
+    }
+  }
+
+  days
 }
 
 // The change is put in the gap between the two readings. If one has only a date, and both lamps may
@@ -262,12 +297,23 @@ fn merged(drops: [Drop]) -> List<Drop> {
     last = changes.size - 1
     if last < 0 or not each.before.taken.is_before(changes[last].after.taken) {
       changes.push(each)
-    } else if each.before.taken.end > changes[last].before.taken.end {
-      changes[last].before = each.before
+    } else {
+      changes[last] = changes[last].narrowed_by(each)
     }
   }
 
   changes
+}
+
+// Keeps the readings that are closest to the change: the old lamp's last and highest, and the new
+// one's first and lowest. `other` overlaps this drop, and doesn't end before it.
+fn Drop.narrowed_by(self, other: Drop) -> Drop {
+  is_later = (other.before.taken.end, other.before.hours) > (@before.taken.end, @before.hours)
+  is_lower = other.after.taken == @after.taken and other.after.hours < @after.hours
+  Drop {
+    before: if is_later { other.before } else { @before },
+    after: if is_lower { other.after } else { @after },
+  }
 }
 
 // Of drops that end together, the shortest and then the deepest says most about the change.

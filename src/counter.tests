@@ -4,7 +4,7 @@ import ./helpers { sheet_of }
 fn changes(rows: [Str], events: Str = "") -> List<Text> {
   text = "image,channel,time,lamp_hours\n{rows.map(row => "a,{row}\n").join("")}"
   log = service.read(sheet_of("date,event\n{events}"))
-  unlogged_changes(records.read([sheet_of(text)], []), log).map(event => event.date)
+  unlogged_changes(records.read([sheet_of(text)], []), log).changes.map(event => event.date)
 }
 
 test "a counter that goes back is one lamp change, however many images show it" {

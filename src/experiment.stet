@@ -1,10 +1,10 @@
 // Brings the three inputs together.
-import ./counter { goes_back, has_change_between }
+import ./counter { UnsureDay, goes_back, has_change_between }
 import ./groups { Assignments }
 import ./records { Record }
 import ./service { Event, ServiceLog }
 import ./sheet { InputError }
-import ./span
+import ./span { Span }
 
 // Where the records name no sessions, a longer pause than this begins a new one.
 const longest_pause = 4h
@@ -17,6 +17,7 @@ pub type Experiment {
   pub readonly assignments: Assignments,
   pub readonly log: ServiceLog,  // with the unlogged changes added
   pub readonly unlogged_changes: List<Event>,
+  pub readonly unsure_days: Map<Span, List<UnsureDay>>,  // by the day
   pub readonly session_starts: List<Moment>,
 }
   // Wherever a counter goes back, the log has a lamp change.
@@ -89,7 +90,7 @@ pub fn Experiment.new(
 
   // No event is made up, unless a counter goes back.
   claim if succeeds {
-    (every event in result.log.events { log.events.has(event) })
+    (result.unsure_days.size == 0 and every event in result.log.events { log.events.has(event) })
       or any earlier in old all_records, later in old all_records { goes_back(earlier, later) }
   }
 
@@ -110,15 +111,16 @@ pub fn Experiment.new(
     }
   }
 
-  unlogged_changes = counter.unlogged_changes(all_records, log)
+  unlogged = counter.unlogged_changes(all_records, log)
   Experiment {
     images,
     channels,
     records: all_records,
     setting_columns,
     assignments,
-    log: ServiceLog(log.events + unlogged_changes),
-    unlogged_changes,
+    log: ServiceLog(log.events + unlogged.changes),
+    unlogged_changes: unlogged.changes,
+    unsure_days: unlogged.unsure_days,
     session_starts: starts_of_sessions(times),
   }
 }
@@ -137,6 +139,13 @@ fn starts_of_sessions(unsorted: [Moment]) -> List<Moment> {
   }
 
   starts
+}
+
+// Returns an unlogged change that may have come on an image's day, unless the image's own counter
+// shows which side of it the image is on.
+pub fn Experiment.change_in_doubt(self, taken: Span, hours: Duration?) -> Event? {
+  days = try @unsure_days.get(taken.day())
+  days.first_where(each => not each.is_settled_by(hours))?.change
 }
 
 // Names the session of an image that has a group by when that session began.

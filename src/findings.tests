@@ -182,3 +182,17 @@ test "a change that another channel shows parts the two lamps' images from its d
     """)
   expect set_names(check(study, usual)[0]) == ["new_lamp"]
 }
+
+test "all channels' readings narrow the doubt about a day, whatever the order of the rows" {
+  blue = "a,,DAPI,2026-03-02,1,20\nb,,DAPI,2026-03-05,1,1\n"
+  red = "c,,Cy5,2026-03-02,1,24\nd,,Cy5,2026-03-05,1,3\n"
+  study = experiment_of("""
+    image,group,channel,date,gain,lamp_hours
+    {each(blue + red, red + blue)}
+    unsure,control,GFP,2026-03-02,1,1
+    old_lamp,control,GFP,2026-03-02,1,2
+    new_lamp,treated,GFP,2026-03-05,1,23
+    unsure_too,treated,GFP,2026-03-05,1,24
+    """)
+  expect set_names(check(study, usual)[0]) == ["old_lamp", "new_lamp"]
+}

@@ -5,9 +5,18 @@ import /src/main as command
 import ./helpers { When }
 import ./plans { Plan }
 
-data Event { from: Int, to: Int, is_lamp: Bool }
+data Event { from: Int, to: Int, is_lamp: Bool, shown_by: Drop? = none }
 
 fn Event.overlaps(self, when: When) -> Bool { @from < when.to() and when.from() < @to }
+
+// Whether the event may have come on the image's day, and the image's counter doesn't tell its
+// side.
+fn Event.leaves_in_doubt(self, when: When, hours: Int?) -> Bool {
+  Drop { before, after } = @shown_by else return false
+  day = When { ..when, hour: :whole_day }
+  (before.when == day and not (hours is some(own) and own > after.hours))
+    or (after.when == day and not (hours is some(own) and own < before.hours))
+}
 
 fn logged_events(plan: Plan) -> List<Event> {
   plan.log
@@ -68,6 +77,7 @@ fn unlogged_events(plan: Plan) -> List<Event> {
       from: if covers_before { before.from() } else { before.to() },
       to: if covers_after { after.to() } else { after.from() },
       is_lamp: true,
+      shown_by: change,
     }
   })
 }
@@ -99,6 +109,7 @@ fn placed(plan: Plan, events: [Event], channel: Str, image: Int) -> Placed? {
   row = try rows.first()
   when = try row.when
   if rows.any(other => other != row) or events.any(event => event.overlaps(when)) { return none }
+  if events.any(event => event.leaves_in_doubt(when, row.hours)) { return none }
 
   times = all_times(plan)
   past = events.filter(event => event.to <= when.from())
