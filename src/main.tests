@@ -202,6 +202,15 @@ test "a mistake in the input exits with 2, and prints no report" with scenarios 
   })
 }
 
+test "a second service log isn't read in place of the first" with scenarios {
+  with_tool(() => {
+    write_file("lamps.csv", "date,event\n2026-03-02 09:15,new lamp\n")
+    result = run_command("in.csv --groups in.csv --log lamps.csv --log log.csv")
+    expect (result.exit_code, result.stdout) == (2, "")
+    expect result.stderr.contains("--log was given twice")
+  })
+}
+
 test "a reader that goes away ends the tool with 141" with scenarios {
   with_tool(() => {
     process = start_command(arguments)
