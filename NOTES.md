@@ -38,6 +38,7 @@
 - An image whose time or lamp hours can't be read lacks data. These stop the check instead: a log
   entry that can't be dated, a blank image, channel or event, values under no heading, an image in
   two groups, fewer than two groups, and groups none of whose images has a record.
+- An option that's given twice stops the check, apart from `--ignore`. So there's only one log.
 - A time stands for its whole last unit: a day, a minute or a second. A fraction is dropped.
 - Without a `session` column, a pause of over 4 hours between the groups' images begins a session.
 - Without `lamp_hours`, lamp age is the days since the last lamp change, or since the first image if

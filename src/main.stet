@@ -101,7 +101,7 @@ fn main() -> u8 {
     or (cli.read<Options> failed _)
     or (last findings.check returned found and rules.has_nothing_to_warn_of(found))
 
-  options = cli.read<Options>("scopecheck") catch e { return cli.report(e) }
+  options = cli.read<Options>("scopecheck", reject_repeats: true) catch e { return cli.report(e) }
   study = read_experiment(options) catch e { return report_error(2, e.message) }
   criteria = Criteria {
     lamp_hours: options.lamp_hours * 1h,

@@ -211,6 +211,14 @@ test "a second service log isn't read in place of the first" with scenarios {
   })
 }
 
+test "only --ignore can be repeated" with scenarios {
+  with_tool(() => {
+    expect run("--groups in.csv").exit_code == 2
+    expect run("--control control --control treated").exit_code == 2
+    expect run("--ignore lamp_hours --ignore lamp_hours").exit_code == 0
+  })
+}
+
 test "a reader that goes away ends the tool with 141" with scenarios {
   with_tool(() => {
     process = start_command(arguments)
