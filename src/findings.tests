@@ -196,3 +196,13 @@ test "all channels' readings narrow the doubt about a day, whatever the order of
     """)
   expect set_names(check(study, usual)[0]) == ["old_lamp", "new_lamp"]
 }
+
+test "a reading whose time of day is NA still shows a lamp change" {
+  study = experiment_of("""
+    image,group,channel,date,time,gain,lamp_hours
+    a,control,GFP,2026-03-02,09:00,1,30
+    other,,GFP,2026-03-04,NA,1,2
+    b,treated,GFP,2026-03-20,09:00,1,40
+    """)
+  expect set_names(check(study, usual)[0]) == ["a", "b"]
+}

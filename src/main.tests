@@ -202,6 +202,13 @@ test "a mistake in the input exits with 2, and prints no report" with scenarios 
   })
 }
 
+test "images whose channel is unknown aren't taken to be in the same one" with scenarios {
+  with_tool(() => {
+    write_file("in.csv", fair.replace("GFP", "unknown"))
+    expect run().exit_code == 2
+  })
+}
+
 test "a second service log isn't read in place of the first" with scenarios {
   with_tool(() => {
     write_file("lamps.csv", "date,event\n2026-03-02 09:15,new lamp\n")
