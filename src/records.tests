@@ -53,3 +53,19 @@ test "only a setting can be ignored" {
   expect refusal("image,channel,time,gain\n", [name])
     == "--ignore: the records have no setting called {name}"
 }
+
+// Returns what's read from a record that has `cell` in each of the chosen columns.
+fn outcome(chosen: [Bool], cell: Str) -> (List<Record>, Text) {
+  whole = ["a", "GFP", "2026-03-02", "09:00", "s1", "12", "200"]
+  cells =
+    List.filled_by(whole.size, index => if chosen[index] { "{cell}" } else { "{whole[index]}" })
+  text = "image,channel,date,time,session,lamp_hours,gain,group\n{cells.join(",")},x\n"
+  found = read([sheet_of(text)], []) catch e { return ([], e.message) }
+  (found, "accepted")
+}
+
+test "a word for a missing value is the same as a blank, in any columns" (chosen: [Bool; 7]) {
+  for word in ["?", "NA", "n/a", "#N/A", "NaN", "NULL", "Unknown"] {
+    expect outcome(chosen, word) == outcome(chosen, "")
+  }
+}
