@@ -28,15 +28,16 @@
 - Names of images, groups and channels match exactly, so `Aa` and `aa` are two groups. Headings
   ignore case, and a space in one is the same as an underscore.
 - Settings match exactly, apart from zeros at the end of a decimal, so 200.0 is 200.
-- In the records, a blank, `?`, `NA`, `N/A`, `#N/A`, `NaN`, `null` or `unknown` is a missing value.
-  `none` is a real one. Among the groups only a blank is missing, since NA can be a treatment.
+- In the records, a blank, `?`, `NA`, `N/A`, `#N/A`, `NaN`, `null` or `unknown` is a missing value, in
+  any column and in capitals or not, so a channel can't be called `Na`. `none` is a real value. Among
+  the groups only a blank is missing, since NA can be a treatment.
 - A setting that none of the groups' images has in a channel isn't compared there, and the report
   says so. If that leaves no setting, every image lacks data in that channel.
 - The channels are those in which an image that has a group was taken. Other images are listed as
   lacking a group, and only their lamp counter is used.
 - A record that's repeated counts once. If two for one image and channel differ, it lacks data.
 - An image whose time or lamp hours can't be read lacks data. These stop the check instead: a log
-  entry that can't be dated, a blank image, channel or event, values under no heading, an image in
+  entry that can't be dated, a missing image, channel or event, values under no heading, an image in
   two groups, fewer than two groups, and groups none of whose images has a record.
 - An option that's given twice stops the check, apart from `--ignore`. So there's only one log.
 - A time stands for its whole last unit: a day, a minute or a second. A fraction is dropped.

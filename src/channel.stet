@@ -217,7 +217,7 @@ fn shot_of(study: Experiment, columns: Columns, image: Str, found: [Record]) -> 
   prove every other in found { other.lamp_hours() == record.lamp_hours() }
 
   taken = span.parse(record.time) else {
-    if records.is_missing(record.time) { fail Lack.missing("time") }
+    if record.time.is_empty() { fail Lack.missing("time") }
     fail Lack.unreadable("time", record.time)
   }
 

@@ -1,5 +1,5 @@
 // The acquisition records: a row for each image and color channel.
-import ./sheet { InputError, Sheet }
+import ./sheet { InputError, Row, Sheet }
 
 // These two columns describe an image's conditions, but aren't settings that have to match.
 pub const session_column = "session"
@@ -34,11 +34,12 @@ fn read_sheet(source: Sheet, skipped: [Text]) -> List<Record> {
   image_column = source.column("image")
   channel_column = source.column("channel")
   time_columns = source.time_columns()
-  source.rows.map(row => {
+  source.rows.map(written => {
+    row = with_missing_blank(written)
     var values = Map<Text, Text>()
     for column, heading in source.headings {
       cell = row.cells[column]
-      if label_columns.has(heading) or skipped.has(heading) or is_missing(cell) { continue }
+      if label_columns.has(heading) or skipped.has(heading) or cell.is_empty() { continue }
       if heading.is_empty() { fail source.error(row, "column {column + 1} has no heading") }
       values[heading] = if heading == session_column { cell } else { plain_number(cell) }
     }
@@ -53,10 +54,14 @@ fn read_sheet(source: Sheet, skipped: [Text]) -> List<Record> {
 }
 
 // "none" isn't here, since it's a real setting for a filter.
-const missing_markers = ["", "?", "na", "n/a", "#n/a", "nan", "null", "unknown"]
+const missing_markers = ["?", "na", "n/a", "#n/a", "nan", "null", "unknown"]
 
-pub fn is_missing(cell: Str) -> Bool {
-  missing_markers.any(marker => cell.equals_no_case_ascii(marker))
+fn with_missing_blank(take row: Row) -> Row {
+  for edit cell in row.cells {
+    if missing_markers.any(marker => cell.equals_no_case_ascii(marker)) { cell.clear() }
+  }
+
+  row
 }
 
 // Drops the zeros that don't change a number, so that 200.0 matches 200. Other text is left alone.

@@ -41,9 +41,9 @@ fn refusal(text: Str, ignored: [Text]) -> Text {
 
 test "a record that can't be told apart from others stops the check" {
   expect refusal("image,channel,time\n,GFP,2026-03-02\n", [])
-    == "in.csv, line 2: the image is blank"
+    == "in.csv, line 2: the image is missing"
   expect refusal("image,channel,time\na,,2026-03-02\n", [])
-    == "in.csv, line 2: the channel is blank"
+    == "in.csv, line 2: the channel is missing"
   expect refusal("image,channel\n", []) == "in.csv: there's no column called date or time"
   expect refusal("image,channel,time,\na,GFP,,3\n", []) == "in.csv, line 2: column 4 has no heading"
 }

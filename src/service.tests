@@ -40,5 +40,7 @@ test "an event that can't be dated stops the check" {
     message: "in.csv, line 2: can't read the time \"9 March\": write it as 2026-03-09 or 2026-03-09 14:30, with no time zone",
   }
 
-  expect log_of("2026-03-09,\n") fails InputError { message: "in.csv, line 2: the event is blank" }
+  expect log_of("2026-03-09,\n") fails InputError {
+    message: "in.csv, line 2: the event is missing",
+  }
 }

@@ -46,7 +46,7 @@ pub fn Sheet.error(self, row: Row, problem: Str) -> InputError {
 
 // Returns a cell that can't be left blank.
 pub fn Sheet.required(self, row: Row, column: Size) -> Text {
-  if row.cells[column].is_empty() { fail @error(row, "the {@headings[column]} is blank") }
+  if row.cells[column].is_empty() { fail @error(row, "the {@headings[column]} is missing") }
   row.cells[column]
 }
 
