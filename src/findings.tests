@@ -206,3 +206,17 @@ test "a reading whose time of day is NA still shows a lamp change" {
     """)
   expect set_names(check(study, usual)[0]) == ["a", "b"]
 }
+
+test "a new clamp doesn't explain a drop in the lamp's counter" {
+  study = experiment_of(
+    """
+      image,group,channel,time,gain,lamp_hours
+      old_lamp,,GFP,2026-03-01 09:00,1,200
+      new_lamp,,GFP,2026-03-09 09:00,1,1
+      a,control,DIC,2026-03-03 09:00,1,
+      b,treated,DIC,2026-03-08 09:00,1,
+      """,
+    "2026-03-02,Replaced stage clamp",
+  )
+  expect set_names(check(study, usual)[0]).is_empty()
+}
