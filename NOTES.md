@@ -45,7 +45,8 @@
 - Without `lamp_hours`, lamp age is the days since the last lamp change, or since the first image if
   the log has none before it.
 - An event is a lamp change if it's just "lamp", "bulb" or "burner", or has one of those along with
-  a form of change, replace, new, swap or install. That holds even for a note.
+  a form of change, replace, new, swap or install. That holds even for a note. They count within a
+  word too, as in "lightbulb", but not in "clamp", "unchanged" or "knew".
 - A counter that goes back by any amount, between any two readings of one channel, with no lamp
   change logged there, counts as one in every channel. The report mentions it, but by itself it
   isn't a warning. Drops that overlap in time are one change, in the time that they have in common.

@@ -37,11 +37,20 @@ pub fn ServiceLog.new(unsorted: [Event]) -> ServiceLog {
 const lamp_words = ["lamp", "bulb", "burner"]
 const change_words = ["chang", "replac", "new", "swap", "install"]
 
+// Those count within a word too, as in "lightbulb" or "exchanged", unless it begins like this.
+const unrelated_words = ["clamp", "unchang", "knew"]
+const between_words = ascii_set_where(byte => not byte.is_letter())
+
+fn mentions(text: Str, stems: [Str]) -> Bool {
+  text.split_in(between_words).any(word => {
+    stems.any(stem => word.contains(stem))
+      and not unrelated_words.any(unrelated => word.starts_with(unrelated))
+  })
+}
+
 fn is_lamp_change(description: Str) -> Bool {
   text = unicode.name_key(description)
-  lamp_words.any(lamp => {
-    text == lamp or (text.contains(lamp) and change_words.any(word => text.contains(word)))
-  })
+  lamp_words.has(text) or (mentions(text, lamp_words) and mentions(text, change_words))
 }
 
 fn is_note(description: Str) -> Bool {
