@@ -72,7 +72,7 @@ src/rules.stet states them.
   listed if it lacks something named above, its time or lamp hours can't be read, its records
   disagree, or the channel has no settings.
 - Every pair of groups is compared (with `--control`, every pair that includes it), and is flagged
-  exactly when no set contains both.
+  exactly when no set contains both. The sets that it's to be compared within are just those that do.
 - Images in one set have the same settings, and lamp ages within the limit that you asked for. Each
   image's group, time, settings, session and lamp age are the ones in your files. A session or lamp
   age that the records don't give is worked out from the times, as NOTES.md says.

@@ -9,10 +9,19 @@ pub data Comparison { first: Text, second: Text, shared_sets: List<Int>, tracked
 
 pub fn Comparison.is_flagged(self) -> Bool { @shared_sets.is_empty() }
 
+spec fn has_both(set: ImageSet, first: Text, second: Text) -> Bool {
+  (any shot in set.shots { shot.group == first })
+    and (any shot in set.shots { shot.group == second })
+}
+
 pub spec fn share_a_set(sets: [ImageSet], first: Text, second: Text) -> Bool {
-  any set in sets {
-    (any shot in set.shots { shot.group == first })
-      and (any shot in set.shots { shot.group == second })
+  any set in sets { has_both(set, first, second) }
+}
+
+pub spec fn names_the_shared_sets(made: Comparison, sets: [ImageSet]) -> Bool {
+  every index: Int {
+    made.shared_sets.has(index)
+      == (0 <= index < sets.size and has_both(sets[index], made.first, made.second))
   }
 }
 
@@ -40,6 +49,7 @@ pub fn compare_all(
     each.is_flagged() == not share_a_set(sets, each.first, each.second)
   }
 
+  claim every each in result { names_the_shared_sets(each, sets) }
   claim every j in 0..groups.size, i in 0..j {
     is_made_if_wanted(result, groups[i], groups[j], control)
   }
@@ -67,12 +77,17 @@ pub fn compare_all(
 fn compare(sets: [ImageSet], first: Text, second: Text, tracker: Tracker) -> Comparison {
   claim result.first == first and result.second == second
   claim result.is_flagged() == not share_a_set(sets, first, second)
+  claim names_the_shared_sets(result, sets)
   claim every factor: Factor {
     tracks_wholly(result.tracked, factor) == tracker.parts(first, second, factor)
   }
 
   var shared_sets = List<Int>()
   for index, set in sets {
+    invariant every at: Int {
+      shared_sets.has(at) == (0 <= at < index and has_both(sets[at], first, second))
+    }
+
     if set.counts.has(first) and set.counts.has(second) { shared_sets.push(index) }
   }
 

@@ -44,6 +44,7 @@ pub fn check(study: Experiment, criteria: Criteria) -> List<Findings> {
   }
 
   claim every found in result { rules.flags_unfair_comparisons(found) }
+  claim every found in result { rules.points_to_fair_sets(found) }
   claim every found in result { rules.sets_are_comparable(found) }
   claim every found in result { rules.is_true_to_the_records(found, study) }
   claim every found in result { rules.follows_criteria(found, criteria) }
@@ -61,6 +62,7 @@ fn check_channel(study: Experiment, name: Str, criteria: Criteria) -> Findings {
   claim rules.lists_only_the_lacking(result, study)
   claim rules.makes_each_comparison(result, study.assignments.names, criteria.control)
   claim rules.flags_unfair_comparisons(result)
+  claim rules.points_to_fair_sets(result)
   claim rules.sets_are_comparable(result)
   claim rules.is_true_to_the_records(result, study)
   claim rules.follows_criteria(result, criteria)

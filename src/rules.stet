@@ -1,7 +1,7 @@
 // The rules in NOTES.md. `findings.check` claims rules 1 to 5 of what it finds in each channel, and
 // main claims rule 6.
 import ./channel { Shot, has_all_data, is_true_to, records_of }
-import ./comparisons { is_made_if_wanted, share_a_set }
+import ./comparisons { is_made_if_wanted, names_the_shared_sets, share_a_set }
 import ./counter { goes_back }
 import ./experiment { Experiment }
 import ./factors { Factor }
@@ -71,6 +71,11 @@ pub spec fn flags_unfair_comparisons(found: Findings) -> Bool {
   every each in found.comparisons {
     each.is_flagged() == not share_a_set(found.sets, each.first, each.second)
   }
+}
+
+// The sets that I'm told to compare within are just those that contain both groups.
+pub spec fn points_to_fair_sets(found: Findings) -> Bool {
+  every each in found.comparisons { names_the_shared_sets(each, found.sets) }
 }
 
 // Rule 4: images in one set have the same settings, and a lamp age within the limit.
