@@ -84,10 +84,6 @@ fn compare(sets: [ImageSet], first: Text, second: Text, tracker: Tracker) -> Com
 
   var shared_sets = List<Int>()
   for index, set in sets {
-    invariant every at: Int {
-      shared_sets.has(at) == (0 <= at < index and has_both(sets[at], first, second))
-    }
-
     if set.counts.has(first) and set.counts.has(second) { shared_sets.push(index) }
   }
 

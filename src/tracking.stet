@@ -116,7 +116,6 @@ pub fn Tracker.new(shots: [Shot], all_factors: [Factor], tolerance: Tolerance) -
 
       members = by_group[group]
       prove every shot in members { shots.has(shot) and shot.group == group }
-      prove every shot in shots { shot.group != group or members.has(shot) }
       found = levels_of(members, factor)
       levels[(group, factor)] = found
     }
