@@ -9,8 +9,20 @@
   there's no counter. Both are guesses that suit an arc lamp, and both are options.
 - **Which entries in the service log matter?** All but notes. A lamp change that's worded in an
   unexpected way then still divides the sets.
-- **Do all channels share one lamp?** The records don't say. A reading is only compared with others
-  of its own channel, but a change that's found divides the images in all of them.
+- **Do all channels share one lamp?** The records don't say. A drop is only looked for within a
+  channel, but a change that's found divides the images in all of them. So GFP at 30 hours, then
+  DAPI at 2, then GFP at 40 shows no change, and the GFP images share a set. Comparing across
+  channels would catch that, but would see changes everywhere if each channel has its own light
+  source.
+- **Should a counter that leaps count as a lamp change?** It doesn't. Readings of 45 and 1 that have
+  only the same date share a set, though no lamp burns for 44 hours in a day.
+- **Is a log entry about a lamp always a change?** It's judged by its words, so "new lamp ordered"
+  is one, and explains a drop in the counter around it. A column for the kind of event would be
+  surer.
+- **Is a time of 00:00:00 real?** It's taken to be, though some programs write a bare date that way.
+  A lamp change that's logged so comes before all of that day's images.
+- **Which decimal mark does a file with semicolons use?** A point is always one, so 1.200 lamp hours
+  is 1.2 and not 1200. A comma is one only in `lamp_hours`, so a setting of 1,50 doesn't match 1,5.
 - **What's a stray image?** One whose set holds no other group, and isn't its own group's main set.
 
 ## Rules that must always hold
@@ -28,9 +40,9 @@
 - Names of images, groups and channels match exactly, so `Aa` and `aa` are two groups. Headings
   ignore case, and a space in one is the same as an underscore.
 - Settings match exactly, apart from zeros at the end of a decimal, so 200.0 is 200.
-- In the records, a blank, `?`, `NA`, `N/A`, `#N/A`, `NaN`, `null` or `unknown` is a missing value, in
-  any column and in capitals or not, so a channel can't be called `Na`. `none` is a real value. Among
-  the groups only a blank is missing, since NA can be a treatment.
+- In the records, a blank, `?`, `NA`, `N/A`, `#N/A`, `NaN`, `null` or `unknown` is a missing value,
+  in any column and in capitals or not, so a channel can't be called `Na`. `none` is a real value.
+  Among the groups only a blank is missing, since NA can be a treatment.
 - A setting that none of the groups' images has in a channel isn't compared there, and the report
   says so. If that leaves no setting, every image lacks data in that channel.
 - The channels are those in which an image that has a group was taken. Other images are listed as
@@ -40,8 +52,10 @@
   entry that can't be dated, a missing image, channel or event, values under no heading, an image in
   two groups, fewer than two groups, and groups none of whose images has a record.
 - An option that's given twice stops the check, apart from `--ignore`. So there's only one log.
+- A counter that can't be read or dated shows no lamp change, and nor does one that's `--ignore`d.
 - A time stands for its whole last unit: a day, a minute or a second. A fraction is dropped.
 - Without a `session` column, a pause of over 4 hours between the groups' images begins a session.
+  An image that has only a date counts as taken at midnight, for this and for lamp age.
 - Without `lamp_hours`, lamp age is the days since the last lamp change, or since the first image if
   the log has none before it.
 - An event is a lamp change if it's just "lamp", "bulb" or "burner", or has one of those along with

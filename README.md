@@ -53,7 +53,8 @@ no time zone. They can be in a `date` column, a `time` column, or split between 
   `note:`. So is a lamp counter that goes back.
 - An image **lacks data** if it has no group, no record in the channel, or no value for something
   that's recorded for your other images there. It also does if it could be on either side of a
-  service event, so give the time of an event that was on a day when you took images.
+  service event, so give the time of an event that was on a day when you took images, and log any
+  lamp change that the report says is missing.
 - A **stray** image is in a set that holds no other group, and isn't its own group's main set.
 - A setting, session or lamp age **tracks the treatment** if two groups have no value of it in
   common, and **partly** does if at most half of each group can be matched in the other.
@@ -62,8 +63,8 @@ no time zone. They can be in a `date` column, a `time` column, or split between 
 ## What's proved, and what's tested
 These are proved of what the command finds, for any records, groups and log once they've been read.
 src/rules.stet states them.
-- Images on opposite sides of a lamp change or other service event never share a set, and an image
-  that could be on either side is in none.
+- Images on opposite sides of a lamp change or other service event in the log never share a set, and
+  an image that could be on either side is in none.
 - Two images never share a set if the later one has the lower `lamp_hours`. Nor does any set reach
   from one record to a later one of the same channel with a lower counter, whoever took those two.
   "Later" means that the written times show it, so `2026-03-09` and `2026-03-09 14:30` have no
@@ -72,7 +73,7 @@ src/rules.stet states them.
   listed if it lacks something named above, its time or lamp hours can't be read, its records
   disagree, or the channel has no settings.
 - Every pair of groups is compared (with `--control`, every pair that includes it), and is flagged
-  exactly when no set contains both. The sets that it's to be compared within are just those that do.
+  exactly when no set contains both. The sets named for it are just those that contain both.
 - Images in one set have the same settings, and lamp ages within the limit that you asked for. Each
   image's group, time, settings, session and lamp age are the ones in your files. A session or lamp
   age that the records don't give is worked out from the times, as NOTES.md says.
@@ -88,7 +89,8 @@ is only tested:
   wording, and writing the report and the CSV, with their names for sessions and reasons for lacking
   data.
 - Just where a lamp change that nobody logged is put, and so which images lack data because of it.
-  It's proved that each drop in a counter has a change, and that none is added if no counter drops.
+  That's tested in every channel, on histories in which the time of the change is known. It's proved
+  that each drop in a counter has a change, and that none is added if no counter drops.
 - That sets aren't split without need.
 - Finding strays, the groups that the sets connect, and what partly tracks the treatment.
 
