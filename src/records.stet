@@ -1,4 +1,5 @@
 // The acquisition records: a row for each image and color channel.
+import ./numbers
 import ./sheet { InputError, Row, Sheet }
 
 // These two columns describe an image's conditions, but aren't settings that have to match.
@@ -78,10 +79,7 @@ fn plain_number(cell: Str) -> Text {
 
 // Returns the reading of the lamp's counter, or none if it's missing or isn't a number of hours.
 pub fn Record.lamp_hours(self) -> Duration? {
-  cell = try @values.get(lamp_column)
-
-  // A comma is a decimal mark, unless it might separate thousands, as in 1,200.
-  if cell.cut(',').1?.size == 3 { return none }
-  hours = try cell.replace(",", ".").to_float()
+  cell = try numbers.with_point(try @values.get(lamp_column))
+  hours = try cell.to_float()
   if hours >= 0.0 { Duration.from_float_seconds(hours * 3600.0) } else { none }
 }

@@ -1,0 +1,72 @@
+// Exact numbers of any length. With floats, 1.0 and 1.1 would be more than 0.1 apart.
+import big { Integer, Nat }
+
+// A fraction, which needn't be in its lowest terms. So compare two by `is_below`, and not by `==`.
+pub type Number { numerator: Integer, denominator: Integer }
+  claim @denominator.value() > 0
+
+pub fn Number.whole(value: Int) -> Number {
+  Number { numerator: Integer.from_int(value), denominator: Integer.from_int(1) }
+}
+
+pub fn Number.is_negative(self) -> Bool { @numerator.negative }
+
+pub fn Number.is_below(self, other: Number) -> Bool {
+  @numerator.mul(other.denominator).compare(other.numerator.mul(@denominator)) < 0
+}
+
+pub fn Number.plus(self, other: Number) -> Number {
+  Number {
+    numerator: @numerator.mul(other.denominator).add(other.numerator.mul(@denominator)),
+    denominator: @denominator.mul(other.denominator),
+  }
+}
+
+pub fn Number.minus(self, other: Number) -> Number {
+  @plus(Number { ..other, numerator: other.numerator.neg() })
+}
+
+pub fn Number.times(self, other: Number) -> Number {
+  Number {
+    numerator: @numerator.mul(other.numerator),
+    denominator: @denominator.mul(other.denominator),
+  }
+}
+
+pub fn Number.over(self, divisor: Number) -> Number {
+  proved require divisor.numerator.value() > 0
+
+  @times(Number { numerator: divisor.denominator, denominator: divisor.numerator })
+}
+
+// Writes a plain decimal, such as 5 or -20.1, without the zeros and the sign that don't change it.
+// Returns none for anything else, such as 5e-2.
+pub fn tidy(text: Str) -> Text? {
+  (whole, rest) = text.trim_prefix("-").cut('.')
+  digits = whole + (rest else "")
+  if digits.is_empty() or not digits.bytes.all(byte => byte.is_digit()) { return none }
+
+  (units, fraction) = (whole.trim_start_chars("0"), (rest else "").trim_end_chars("0"))
+  if units.is_empty() and fraction.is_empty() { return "0" }
+
+  sign = if text.starts_with("-") { "-" } else { "" }
+  point = if fraction.is_empty() { "" } else { "." }
+  "{sign}{units.pad_start(1, '0')}{point}{fraction}"
+}
+
+// Reads a plain decimal.
+pub fn parse(text: Str) -> Number? {
+  plain = try tidy(text)
+  (whole, rest) = plain.trim_prefix("-").cut('.')
+  fraction = rest else ""
+  magnitude = try Nat.parse_decimal(whole + fraction, max_digits: plain.size)
+  Number {
+    numerator: Integer.from_sign_and_magnitude(plain.starts_with("-"), magnitude),
+    denominator: Integer.from_int(10).pow(fraction.size),
+  }
+}
+
+// A comma in the records is a decimal mark, unless it might separate thousands, as in 1,200.
+pub fn with_point(cell: Str) -> Text? {
+  if cell.cut(',').1?.size == 3 { none } else { cell.replace(",", ".") }
+}
