@@ -1,9 +1,16 @@
 // Divides a channel's images into sets that were taken under comparable conditions.
+import ./bands { Band, Region }
 import ./channel { Shot }
+import ./packing
+import ./pieces
 
 pub type AgeSpread = Duration where it >= 0s
 
 pub data Tolerance { lamp_age: AgeSpread, splits_sessions: Bool }
+
+pub fn Tolerance.age_band(self, shot: Shot) -> Band {
+  Band { from: shot.lamp_age.micros(), to: (shot.lamp_age + @lamp_age).micros() }
+}
 
 // The images are in order of lamp age, and `counts` says how many each group has.
 pub type ImageSet { pub readonly shots: List<Shot>, pub readonly counts: Map<Text, Int> }
@@ -12,15 +19,13 @@ pub type ImageSet { pub readonly shots: List<Shot>, pub readonly counts: Map<Tex
     @counts.has(group) == any shot in @shots { shot.group == group }
   }
 
-fn ImageSet.new(first: Shot) -> ImageSet {
-  var counts = Map<Text, Int>()
-  counts.increment(first.group)
-  ImageSet { shots: [first], counts }
-}
+fn ImageSet.new(take shots: List<Shot>) -> ImageSet {
+  proved require shots.size > 0
 
-fn ImageSet.add(edit self, shot: Shot) {
-  @counts.increment(shot.group)
-  @shots.push(shot)
+  shots.sort_by(shot => shot.lamp_age)
+  var counts = Map<Text, Int>()
+  for shot in shots { counts.increment(shot.group) }
+  ImageSet { shots, counts }
 }
 
 pub fn ImageSet.count(self, group: Str) -> Int { @counts.get(group) else 0 }
@@ -69,78 +74,27 @@ pub fn divide(shots: [Shot], tolerance: Tolerance) -> List<ImageSet> {
     }
   }
 
-  ordered = shots.sorted_by(shot => (exact_conditions(shot, tolerance), shot.lamp_age))
-  var sets = cut(ordered, preferred_starts(ordered, tolerance), tolerance)
+  kinds = kinds_of(shots, tolerance)
+  regions = List.filled_by(shots.size, at => region_of(shots[at], kinds[at], tolerance))
+  clusters = packing.pack(regions, preferred_pieces(shots, kinds, tolerance))
+  var sets = clusters.map(members => ImageSet(members.map(at => shots[at])))
   sets.sort_by(set => set.begun())
   sets
 }
 
-// Begins a set at each preferred start, and wherever else the rules call for one.
-fn cut(ordered: [Shot], starts_set: [Bool], tolerance: Tolerance) -> List<ImageSet> {
-  claim every image: Text {
-    times_placed(result, image) == ordered.count(shot => shot.image == image)
-  }
-
-  claim every set in result {
-    every shot in set.shots {
-      ordered.has(shot) and can_join(set.shots[0], shot, tolerance)
-    }
-  }
-
-  claim every shot in ordered {
-    any set in result { set.shots.has(shot) }
-  }
-
-  var sets = List<ImageSet>()
-  for index, shot in ordered {
-    invariant every done in ordered[..index] {
-      any set in sets { set.shots.has(done) }
-    }
-
-    invariant every image: Text {
-      times_placed(sets, image) == ordered[..index].count(each => each.image == image)
-    }
-
-    invariant every set in sets {
-      every each in set.shots {
-        ordered.has(each) and can_join(set.shots[0], each, tolerance)
-      }
-    }
-
-    last = sets.size - 1
-    if last >= 0 and not starts_set[index] and can_join(sets[last].shots[0], shot, tolerance) {
-      sets[last].add(shot)
-    } else {
-      sets.push(ImageSet(shot))
-    }
-  }
-
-  sets
+// Numbers each image's exact conditions, in their order.
+fn kinds_of(shots: [Shot], tolerance: Tolerance) -> List<Int> {
+  conditions = shots.map(shot => exact_conditions(shot, tolerance))
+  ordered = Set.of(conditions).keys().sorted()
+  conditions.map(own => ordered.partition_point(each => each < own))
 }
 
-// `youngest` is the set's image with the lowest lamp age.
-fn can_join(youngest: Shot, shot: Shot, tolerance: Tolerance) -> Bool {
-  exact_conditions(youngest, tolerance) == exact_conditions(shot, tolerance)
-    and youngest.lamp_age <= shot.lamp_age <= youngest.lamp_age + tolerance.lamp_age
+// Two images' regions meet exactly when they're comparable.
+fn region_of(shot: Shot, kind: Int, tolerance: Tolerance) -> Region {
+  [Band.at(kind), tolerance.age_band(shot)]
 }
 
-// Where lamp age drifts past the limit, cutting as late as possible could part two images that were
-// taken minutes apart. So this joins the closest neighbors first, and the cuts fall in wide gaps.
-fn preferred_starts(ordered: [Shot], tolerance: Tolerance) -> List<Bool> {
-  var starts_set = List.filled(ordered.size, true)
-
-  // For the first and the last image of each run, this has the position of the other one.
-  var other_end = List.filled_by(ordered.size, index => index)
-  var joints = other_end.filter(index => index > 0)
-  joints.sort_by(index => ordered[index].lamp_age - ordered[index - 1].lamp_age)
-  for index in joints {
-    (first, last) = (other_end[index - 1], other_end[index])
-    if can_join(ordered[first], ordered[last], tolerance) {
-      starts_set[index] = false
-      other_end[first] = last
-      other_end[last] = first
-    }
-  }
-
-  starts_set
+fn preferred_pieces(shots: [Shot], kinds: [Int], tolerance: Tolerance) -> List<Int> {
+  ages = shots.map(shot => tolerance.age_band(shot))
+  pieces.cut(kinds, ages, (low, high) => high.from - low.from, (a, b) => a < b)
 }
