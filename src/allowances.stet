@@ -2,12 +2,37 @@
 import ./numbers { Number }
 import ./sheet { InputError }
 
-pub type Allowance { pub readonly as_typed: Text, amount: Number, is_percentage: Bool }
+pub type Allowance {
+  pub readonly column: Text,
+  pub readonly as_typed: Text,
+  amount: Number,
+  is_percentage: Bool,
+}
+
+// Whether `high` is above `low` by the amount or less. Each side is multiplied by all the
+// denominators, which leaves whole numbers.
+pub spec fn Allowance.reaches(self, low: Number, high: Number) -> Bool {
+  (from, to) = (low.top() * high.bottom(), high.top() * low.bottom())
+  if @is_percentage {
+    (to - from) * 100 * @amount.bottom() <= @amount.top() * min(max(from, -from), max(to, -to))
+  } else {
+    (to - from) * @amount.bottom() <= @amount.top() * low.bottom() * high.bottom()
+  }
+}
+
+// Two numbers match if they differ by the amount or less. Any other value matches only itself.
+pub spec fn Allowance.lets_match(self, a: Text, b: Text) -> Bool {
+  if numbers.in_cell(a) is some(first) and numbers.in_cell(b) is some(second) {
+    @reaches(first, second) and @reaches(second, first)
+  } else {
+    a == b
+  }
+}
 
 // `given` has each COLUMN=AMOUNT, and `ignored` each column that's left out, as the user typed
-// them. The result is by the column's heading, in the order given.
-pub fn read(given: [Text], settings: [Text], ignored: [Text]) -> Map<Text, Allowance> {
-  var by_column = Map<Text, Allowance>()
+// them.
+pub fn read(given: [Text], settings: [Text], ignored: [Text]) -> List<Allowance> {
+  var allowed = List<Allowance>()
   for option in given {
     (name, amount) = option.cut_last('=')
     column = sheet.heading_key(name)
@@ -16,24 +41,25 @@ pub fn read(given: [Text], settings: [Text], ignored: [Text]) -> Map<Text, Allow
     }
 
     if not settings.has(column) { fail refusal("the records have no setting called {column}") }
-    if by_column.has(column) { fail refusal("{column} has two tolerances") }
+    if allowed.any(each => each.column == column) { fail refusal("{column} has two tolerances") }
 
-    by_column[column] = parse(amount else "") else fail refusal(
+    allowance = parse(column, amount else "") else fail refusal(
       "{column} needs an amount of 0 or more, as in {column}=0.2, or a percentage from 0% to 100%"
     )
+    allowed.push(allowance)
   }
 
-  by_column
+  allowed
 }
 
 fn refusal(problem: Str) -> InputError { InputError { message: "--tolerance: {problem}" } }
 
 // Reads an amount such as 0.2 or 1%.
-pub fn parse(text: Str) -> Allowance? {
+fn parse(column: Str, text: Str) -> Allowance? {
   amount = try numbers.parse(text.trim_suffix("%"))
   is_percentage = text.ends_with("%")
   if amount.is_negative() or (is_percentage and Number.whole(100).is_below(amount)) { return none }
-  Allowance { as_typed: text, amount, is_percentage }
+  Allowance { column, as_typed: text, amount, is_percentage }
 }
 
 // Returns the highest number that matches `number`.

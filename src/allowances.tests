@@ -1,5 +1,5 @@
 fn reaches(amount: Str, low: Str, high: Str) -> Bool {
-  allowance = parse(amount) else panic("the test's amount is valid")
+  allowance = parse("gain", amount) else panic("the test's amount is valid")
   (some(from), some(to)) = (numbers.parse(low), numbers.parse(high)) else panic("they're numbers")
   not allowance.reach(from).is_below(to)
 }
@@ -20,7 +20,7 @@ test "a percentage is of the number that's nearer to zero" {
 
 fn outcome(given: [Text]) -> Text {
   found = read(given, ["power_mw", "a=b"], ["Stage X"]) catch e { return e.message }
-  found.map((column, allowance) => "{column} by {allowance.as_typed}").join(", ")
+  found.map(each => "{each.column} by {each.as_typed}").join(", ")
 }
 
 test "a column is matched as a heading is, and its amount is kept as typed" {

@@ -89,6 +89,6 @@ fn check_channel(study: Experiment, name: Str, criteria: Criteria) -> Findings {
   }
 
   proof rules.drops_divide_sets(found, study)
-  proof rules.sets_stand_for_images(found.sets, shots, tolerance)
+  proof rules.sets_stand_for_images(found.sets, shots, found.tolerance)
   found
 }

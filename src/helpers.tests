@@ -1,4 +1,5 @@
 // Shorthand that the tests share.
+import ./allowances
 import ./channel { Shot }
 import ./experiment { Experiment }
 import ./groups
@@ -35,6 +36,18 @@ pub fn shot_with(image: Str, group: Str, gain: Int = 1, hours: Int = 0, period: 
     session: "day {hours / 24}",
     lamp_age: hours * 1h,
   }
+}
+
+// Makes an image with the settings a, b and so on.
+pub fn measured(image: Str, settings: [Text], hours: Int = 0, group: Str = "x") -> Shot {
+  Shot { ..shot_with(image, group, hours: hours), settings }
+}
+
+// Lets those settings vary as `options` say, such as a=0.2.
+pub fn tolerating(options: [Text], shots: [Shot]) -> Tolerance {
+  names: List<Text> = ["a", "b", "c"]
+  scales = sets.scales_for(shots, names, allowances.read(options, names, []))
+  Tolerance { lamp_age: 50h, splits_sessions: false, scales }
 }
 
 pub fn sets_of(shots: [Shot]) -> List<ImageSet> {

@@ -5,6 +5,9 @@ import big { Integer, Nat }
 pub type Number { numerator: Integer, denominator: Integer }
   claim @denominator.value() > 0
 
+pub spec fn Number.top(self) -> Int { @numerator.value() }
+pub spec fn Number.bottom(self) -> Int { @denominator.value() }
+
 pub fn Number.whole(value: Int) -> Number {
   Number { numerator: Integer.from_int(value), denominator: Integer.from_int(1) }
 }
@@ -34,7 +37,7 @@ pub fn Number.times(self, other: Number) -> Number {
 }
 
 pub fn Number.over(self, divisor: Number) -> Number {
-  proved require divisor.numerator.value() > 0
+  proved require divisor.top() > 0
 
   @times(Number { numerator: divisor.denominator, denominator: divisor.numerator })
 }
@@ -70,3 +73,6 @@ pub fn parse(text: Str) -> Number? {
 pub fn with_point(cell: Str) -> Text? {
   if cell.cut(',').1?.size == 3 { none } else { cell.replace(",", ".") }
 }
+
+// Reads a plain decimal from the records, where it may have a comma.
+pub fn in_cell(cell: Str) -> Number? { parse(try with_point(cell)) }

@@ -13,12 +13,10 @@ pub type Scale {
   bands: Map<Text, Band>,  // by the value as it's written
 }
 
-fn number_in(value: Str) -> Number? { numbers.parse(try numbers.with_point(value)) }
-
 pub fn Scale.new(values: [Text], allowance: Allowance) -> Scale {
   var found = Map<Text, Number>()
   for value in values {
-    if not found.has(value) and number_in(value) is some(number) { found[value] = number }
+    if not found.has(value) and numbers.in_cell(value) is some(number) { found[value] = number }
   }
 
   var ascending = found.values()

@@ -1,5 +1,5 @@
 fn scale_of(values: [Text], amount: Str) -> Scale {
-  Scale(values, allowances.parse(amount) else panic("the test's amount is valid"))
+  Scale(values, allowances.read(["gain={amount}"], ["gain"], [])[0])
 }
 
 test "a comma is a decimal mark, unless it might separate thousands" {

@@ -1,15 +1,47 @@
 // Divides a channel's images into sets that were taken under comparable conditions.
+import ./allowances { Allowance }
 import ./bands { Band, Region }
 import ./channel { Shot }
 import ./packing
 import ./pieces
+import ./scales { Scale, off_scale }
 
 pub type AgeSpread = Duration where it >= 0s
 
-pub data Tolerance { lamp_age: AgeSpread, splits_sessions: Bool }
+pub data Tolerance {
+  lamp_age: AgeSpread,
+  splits_sessions: Bool,
+  scales: Map<Int, Scale> = Map(),  // by the position of each setting that may vary
+}
+
+// Two values of a setting match if they have the same label, and their bands overlap. A number that
+// may vary has no label, and any other value is its own.
+pub fn Tolerance.label(self, index: Int, value: Str) -> Text {
+  if @scales.get(index) is some(scale) and scale.is_number(value) { "" } else { value }
+}
+
+pub fn Tolerance.band(self, index: Int, value: Str) -> Band {
+  if @scales.get(index) is some(scale) { scale.band(value) } else { off_scale }
+}
+
+pub spec fn Tolerance.lets_match(self, index: Int, a: Text, b: Text) -> Bool {
+  if @scales.get(index) is some(scale) { scale.allowance.lets_match(a, b) } else { a == b }
+}
 
 pub fn Tolerance.age_band(self, shot: Shot) -> Band {
   Band { from: shot.lamp_age.micros(), to: (shot.lamp_age + @lamp_age).micros() }
+}
+
+// Makes the scales for a channel's images, whose settings are called `names`.
+pub fn scales_for(shots: [Shot], names: [Text], allowed: [Allowance]) -> Map<Int, Scale> {
+  var by_position = Map<Int, Scale>()
+  for index, name in names {
+    if allowed.first_where(each => each.column == name) is some(allowance) {
+      by_position[index] = Scale(shots.map(shot => shot.settings[index]), allowance)
+    }
+  }
+
+  by_position
 }
 
 // The images are in order of lamp age, and `counts` says how many each group has.
@@ -38,7 +70,8 @@ fn ImageSet.begun(self) -> Moment {
 }
 
 pub spec fn are_comparable(a: Shot, b: Shot, tolerance: Tolerance) -> Bool {
-  a.settings == b.settings
+  a.settings.size == b.settings.size
+    and (every index, value in a.settings { tolerance.lets_match(index, value, b.settings[index]) })
     and a.period == b.period
     and a.lamp_age <= b.lamp_age + tolerance.lamp_age
     and b.lamp_age <= a.lamp_age + tolerance.lamp_age
@@ -51,7 +84,8 @@ pub spec fn times_placed(sets: [ImageSet], image: Text) -> Int {
 
 // What has to match exactly within a set.
 fn exact_conditions(shot: Shot, tolerance: Tolerance) -> (Int, List<Text>, Text) {
-  (shot.period, shot.settings, if tolerance.splits_sessions { shot.session } else { "" })
+  labels = List.filled_by(shot.settings.size, index => tolerance.label(index, shot.settings[index]))
+  (shot.period, labels, if tolerance.splits_sessions { shot.session } else { "" })
 }
 
 // The sets are in the order in which they were begun.
@@ -91,10 +125,21 @@ fn kinds_of(shots: [Shot], tolerance: Tolerance) -> List<Int> {
 
 // Two images' regions meet exactly when they're comparable.
 fn region_of(shot: Shot, kind: Int, tolerance: Tolerance) -> Region {
-  [Band.at(kind), tolerance.age_band(shot)]
+  varying = tolerance.scales.keys().map(index => tolerance.band(index, shot.settings[index]))
+  [Band.at(kind), tolerance.age_band(shot)] + varying
 }
 
+// Cuts by each setting that may vary, and then by lamp age. The settings are taken by name, since
+// their positions depend on the order of the rows.
 fn preferred_pieces(shots: [Shot], kinds: [Int], tolerance: Tolerance) -> List<Int> {
+  var so_far = copy kinds
+  for index in tolerance.scales.keys()
+      .sorted_by(index => tolerance.scales[index].allowance.column) {
+    scale = tolerance.scales[index]
+    values = shots.map(shot => scale.band(shot.settings[index]))
+    so_far = pieces.cut(so_far, values, (a, b) => scale.gap(a, b), (a, b) => a.is_below(b))
+  }
+
   ages = shots.map(shot => tolerance.age_band(shot))
-  pieces.cut(kinds, ages, (low, high) => high.from - low.from, (a, b) => a < b)
+  pieces.cut(so_far, ages, (low, high) => high.from - low.from, (a, b) => a < b)
 }

@@ -1,4 +1,4 @@
-import ./helpers { shot_with }
+import ./helpers { measured, shot_with, tolerating }
 
 const usual = Tolerance { lamp_age: 50h, splits_sessions: false }
 
@@ -31,6 +31,36 @@ test "a drift in lamp age is cut at a wide gap" {
 test "sessions divide images only on request" {
   expect names(aged([0, 24])) == ["0 24"]
   expect names(aged([0, 24]), Tolerance { ..usual, splits_sessions: true }) == ["0", "24"]
+}
+
+fn cut_by(amount: Str, values: [Text]) -> List<Text> {
+  shots = values.map(value => measured(value, [value]))
+  names(shots, tolerating(["a={amount}"], shots))
+}
+
+test "a setting may differ by its tolerance, and a drift can't chain values together" {
+  expect cut_by("0.1", ["1.1", "1"]) == ["1.1 1"]
+  expect cut_by("0.1", ["1", "1.11"]) == ["1", "1.11"]
+  expect cut_by("0.1", ["1", "1.06", "1.12", "1.18"]) == ["1 1.06", "1.12 1.18"]
+}
+
+test "the closest values are joined first, and the lower pair on a tie" {
+  expect cut_by("0.2", ["5", "5.15", "5.2", "5.3"]) == ["5", "5.15 5.2 5.3"]
+  expect cut_by("0.2", ["5.4", "5.2", "5"]) == ["5.2 5", "5.4"]
+  expect cut_by("0.2", ["-5", "-5.2", "-5.4"]) == ["-5.2 -5.4", "-5"]
+}
+
+test "with a percentage too, the closest values are those with the least plain difference" {
+  expect cut_by("50%", ["100", "140", "185"]) == ["100 140", "185"]
+}
+
+test "a value that isn't a number matches only itself" {
+  expect cut_by("9", ["off", "5", "5 mW", "off", "5,5"]) == ["5 5,5", "5 mW", "off off"]
+}
+
+test "where a setting and lamp age both drift, the setting is cut first" {
+  shots = [measured("a", ["1"], 0), measured("b", ["2"], 40), measured("c", ["3"], 60)]
+  expect names(shots, tolerating(["a=1"], shots)) == ["a b", "c"]
 }
 
 expect divide([], usual).is_empty()
