@@ -63,6 +63,11 @@ test "where a setting and lamp age both drift, the setting is cut first" {
   expect names(shots, tolerating(["a=1"], shots)) == ["a b", "c"]
 }
 
+test "two pieces are joined if a cut by lamp age lets them be one, and keep the images' order" {
+  shots = [measured("a", ["1.12"], 10), measured("b", ["1.05"], 10), measured("c", ["1"], 200)]
+  expect names(shots, tolerating(["a=0.1"], shots)) == ["a b", "c"]
+}
+
 expect divide([], usual).is_empty()
 
 type Few = Int where 0 <= it <= 1
@@ -81,4 +86,53 @@ test "no two sets could have been one" (drawn: List<(Few, Few, Age)>, splits_ses
       }))
     }
   }
+}
+
+// The setting a may vary by 2, and b by 50%. A value of 0 in a stands for "off".
+type Value = Int where 0 <= it <= 8
+data Drawn { a: Value, b: Value, hours: Age, is_treated: Bool }
+
+fn Drawn.matches(self, other: Drawn) -> Bool {
+  (@a == 0) == (other.a == 0)
+    and (@a - other.a).abs() <= 2
+    and 2 * (@b - other.b).abs() <= min((@b - 2).abs(), (other.b - 2).abs())
+    and (@hours - other.hours).abs() <= 50
+}
+
+// Returns the images' positions in each set. With `is_turned`, the rows, the columns and the
+// options are in the opposite order, and there's only one group.
+fn drifting_sets(drawn: [Drawn], is_turned: Bool) -> List<List<Int>> {
+  var names: List<Text> = ["a", "b"], options: List<Text> = ["a=2", "b=50%"]
+  var shots = List.filled_by(drawn.size, at => {
+    Drawn { a, b, hours, is_treated } = drawn[at]
+    group = if is_treated and not is_turned { "y" } else { "x" }
+    measured("{at}", [if a == 0 { "off" } else { "{a}" }, "{b - 2}"], hours, group)
+  })
+
+  if is_turned {
+    names.reverse()
+    options.reverse()
+    shots.reverse()
+    for edit shot in shots { shot.settings.reverse() }
+  }
+
+  scales = scales_for(shots, names, allowances.read(options, names, []))
+  found = divide(shots, Tolerance { ..usual, scales })
+  found.map(set => set.shots.filter_map(shot => shot.image.to_int()).sorted()).sorted()
+}
+
+test "where everything drifts, two images of a set always match, and two sets never all do" (
+  drawn: List<Drawn>,
+) {
+  found = drifting_sets(drawn, false)
+  expect found.flat_map(set => set).sorted() == List.filled_by(drawn.size, at => at)
+  for first in found {
+    for second in found {
+      expect first.all(a => second.all(b => drawn[a].matches(drawn[b]))) == (first == second)
+    }
+  }
+}
+
+test "the sets don't depend on the groups, or on the order of anything" (drawn: List<Drawn>) {
+  expect drifting_sets(drawn, true) == drifting_sets(drawn, false)
 }
