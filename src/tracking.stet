@@ -1,4 +1,5 @@
 // Finds the factors that track the treatment: those in which two groups mostly differ.
+import ./bands { Band }
 import ./channel { Shot }
 import ./factors { Factor }
 import ./sets { Tolerance }
@@ -8,7 +9,9 @@ pub data Tracked { factor: Factor, extent: Extent }
 
 pub spec fn have_in_common(a: Shot, b: Shot, factor: Factor, tolerance: Tolerance) -> Bool {
   match factor {
-    :setting(index) => a.settings.get(index) == b.settings.get(index)
+    :setting(index) => a.settings.get(index) is some(ours)
+      and b.settings.get(index) is some(theirs)
+      and tolerance.lets_match(index, ours, theirs)
     :service => a.period == b.period
     :session => a.session == b.session
     :lamp_age => a.lamp_age <= b.lamp_age + tolerance.lamp_age
@@ -35,65 +38,70 @@ pub spec fn tracks_wholly(tracked: [Tracked], factor: Factor) -> Bool {
   any each in tracked { each.factor == factor and each.extent is :wholly }
 }
 
-// An image's value for any factor, in a form that sorts. Each factor uses one of the fields.
-data Level { label: Text = "", period: Int = 0, age: Duration = 0s }
+// An image's value for any factor, in a form that sorts.
+data Level { label: Text = "", band: Band = Band.at(0) }
 
 Level is Ordered
 
-spec fn is_level_of(level: Level, factor: Factor, shot: Shot) -> Bool {
+spec fn is_level_of(level: Level, factor: Factor, shot: Shot, tolerance: Tolerance) -> Bool {
   match factor {
-    :setting(index) =>
-      shot.settings.get(index) == level.label and level.period == 0 and level.age == 0s
-    :service => level == Level { period: shot.period }
+    :setting(index) => shot.settings.get(index) is some(value)
+      and level.label == tolerance.label(index, value)
+      and level.band == tolerance.band(index, value)
+    :service => level == Level { band: Band.at(shot.period) }
     :session => level == Level { label: shot.session }
-    :lamp_age => level == Level { age: shot.lamp_age }
+    :lamp_age => level == Level { band: tolerance.age_band(shot) }
   }
 }
 
-spec fn are_levels_of(levels: [Level], shots: [Shot], group: Text, factor: Factor) -> Bool {
+spec fn are_levels_of(
+  levels: [Level],
+  shots: [Shot],
+  group: Text,
+  factor: Factor,
+  tolerance: Tolerance,
+) -> Bool {
   (every level in levels {
-    any shot in shots { shot.group == group and is_level_of(level, factor, shot) }
+    any shot in shots {
+      shot.group == group and is_level_of(level, factor, shot, tolerance)
+    }
   })
     and every shot in shots {
-      shot.group != group or any level in levels { is_level_of(level, factor, shot) }
+      shot.group != group or any level in levels { is_level_of(level, factor, shot, tolerance) }
     }
 }
 
-spec fn have_no_match(first: [Level], second: [Level], tolerance: Tolerance) -> Bool {
-  every a in first, b in second { not a.matches(b, tolerance) }
+spec fn have_no_match(first: [Level], second: [Level]) -> Bool {
+  every a in first, b in second { not a.matches(b) }
 }
 
-fn level_of(factor: Factor, shot: Shot) -> Level {
-  claim is_level_of(result, factor, shot)
+fn level_of(factor: Factor, shot: Shot, tolerance: Tolerance) -> Level {
+  claim is_level_of(result, factor, shot, tolerance)
 
   match factor {
-    :setting(index) => Level { label: shot.settings[index] }
-    :service => Level { period: shot.period }
+    :setting(index) => {
+      value = shot.settings[index]
+      Level { label: tolerance.label(index, value), band: tolerance.band(index, value) }
+    }
+    :service => Level { band: Band.at(shot.period) }
     :session => Level { label: shot.session }
-    :lamp_age => Level { age: shot.lamp_age }
+    :lamp_age => Level { band: tolerance.age_band(shot) }
   }
 }
 
-fn Level.matches(self, other: Level, tolerance: Tolerance) -> Bool {
-  @label == other.label
-    and @period == other.period
-    and @age <= other.age + tolerance.lamp_age
-    and other.age <= @age + tolerance.lamp_age
+fn Level.matches(self, other: Level) -> Bool {
+  @label == other.label and @band.overlaps(other.band)
 }
 
 // Has each group's levels for each factor, which are sorted once for all the comparisons.
-pub type Tracker {
-  all_factors: List<Factor>,
-  tolerance: Tolerance,
-  levels: Map<(Text, Factor), List<Level>>,
-}
+pub type Tracker { all_factors: List<Factor>, levels: Map<(Text, Factor), List<Level>> }
   claim every _, each in @levels { each.size > 0 and each.is_sorted() }
 
 pub spec fn Tracker.parts(self, first: Text, second: Text, factor: Factor) -> Bool {
   @all_factors.has(factor)
     and @levels.get((first, factor)) is some(ours)
     and @levels.get((second, factor)) is some(theirs)
-    and have_no_match(ours, theirs, @tolerance)
+    and have_no_match(ours, theirs)
 }
 
 pub fn Tracker.new(shots: [Shot], all_factors: [Factor], tolerance: Tolerance) -> Tracker {
@@ -108,7 +116,7 @@ pub fn Tracker.new(shots: [Shot], all_factors: [Factor], tolerance: Tolerance) -
   for index, group in groups {
     for at, factor in all_factors {
       invariant every key, each in levels {
-        each.size > 0 and each.is_sorted() and are_levels_of(each, shots, key.0, key.1)
+        each.size > 0 and each.is_sorted() and are_levels_of(each, shots, key.0, key.1, tolerance)
       }
 
       invariant every done in groups[..index], each in all_factors { levels.has((done, each)) }
@@ -116,13 +124,13 @@ pub fn Tracker.new(shots: [Shot], all_factors: [Factor], tolerance: Tolerance) -
 
       members = by_group[group]
       prove every shot in members { shots.has(shot) and shot.group == group }
-      found = levels_of(members, factor)
+      found = levels_of(members, factor, tolerance)
       levels[(group, factor)] = found
     }
   }
 
   prove every shot in shots, factor in all_factors { levels.has((shot.group, factor)) }
-  tracker = Tracker { all_factors, tolerance, levels }
+  tracker = Tracker { all_factors, levels }
   prove every first: Text, second: Text, factor: Factor {
     tracker.parts(first, second, factor)
       == (all_factors.has(factor) and are_apart(shots, first, second, factor, tolerance))
@@ -136,17 +144,17 @@ pub fn Tracker.new(shots: [Shot], all_factors: [Factor], tolerance: Tolerance) -
   tracker
 }
 
-fn levels_of(members: [Shot], factor: Factor) -> List<Level> {
+fn levels_of(members: [Shot], factor: Factor, tolerance: Tolerance) -> List<Level> {
   claim result.size == members.size and result.is_sorted()
   claim every level in result {
-    any shot in members { is_level_of(level, factor, shot) }
+    any shot in members { is_level_of(level, factor, shot, tolerance) }
   }
 
   claim every shot in members {
-    any level in result { is_level_of(level, factor, shot) }
+    any level in result { is_level_of(level, factor, shot, tolerance) }
   }
 
-  members.map(shot => level_of(factor, shot)).sorted()
+  members.map(shot => level_of(factor, shot, tolerance)).sorted()
 }
 
 proof fn levels_stand_for_images(
@@ -158,9 +166,9 @@ proof fn levels_stand_for_images(
   factor: Factor,
   tolerance: Tolerance,
 ) {
-  require ours.size > 0 and are_levels_of(ours, shots, first, factor)
-  require theirs.size > 0 and are_levels_of(theirs, shots, second, factor)
-  claim have_no_match(ours, theirs, tolerance) == are_apart(shots, first, second, factor, tolerance)
+  require ours.size > 0 and are_levels_of(ours, shots, first, factor, tolerance)
+  require theirs.size > 0 and are_levels_of(theirs, shots, second, factor, tolerance)
+  claim have_no_match(ours, theirs) == are_apart(shots, first, second, factor, tolerance)
 }
 
 // A group that has no usable image has no levels, and nothing tracks it.
@@ -172,31 +180,31 @@ pub fn Tracker.between(self, first: Text, second: Text) -> List<Tracked> {
   @all_factors.filter_map(factor => {
     ours = try @levels.get((first, factor))
     theirs = try @levels.get((second, factor))
-    Tracked { factor, extent: try extent_of(ours, theirs, @tolerance) }
+    Tracked { factor, extent: try extent_of(ours, theirs) }
   })
 }
 
 // A factor tracks the treatment wholly if the groups have no level in common, and partly if no more
 // than half of each group can be matched in the other. Shares count and not numbers, so that groups
 // of different sizes can still be balanced. Both lists are sorted.
-fn extent_of(first: [Level], second: [Level], tolerance: Tolerance) -> Extent? {
+fn extent_of(first: [Level], second: [Level]) -> Extent? {
   proved require first.is_sorted() and second.is_sorted()
-  claim (result == :wholly) == have_no_match(first, second, tolerance)
+  claim (result == :wholly) == have_no_match(first, second)
 
   // Lay both groups along a line of the same length, each image taking an equal part of it.
   length = first.size * second.size
   var first_at = 0, second_at = 0, matched = 0
   while first_at < length and second_at < length {
     invariant matched >= 0 and first_at >= 0 and second_at >= 0
-    invariant matched == 0 or not have_no_match(first, second, tolerance)
+    invariant matched == 0 or not have_no_match(first, second)
     invariant matched > 0 or every a in 0..first.size, b in 0..second.size {
-      not first[a].matches(second[b], tolerance)
+      not first[a].matches(second[b])
         or (first_at <= a * second.size and second_at <= b * first.size)
     }
 
     (i, j) = (first_at / second.size, second_at / first.size)
     (first_left, second_left) = ((i + 1) * second.size - first_at, (j + 1) * first.size - second_at)
-    if first[i].matches(second[j], tolerance) {
+    if first[i].matches(second[j]) {
       step = min(first_left, second_left)
       matched += step
       first_at += step

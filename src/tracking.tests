@@ -1,4 +1,4 @@
-import ./helpers { shot_with }
+import ./helpers { measured, shot_with, tolerating }
 
 const usual = Tolerance { lamp_age: 50h, splits_sessions: false }
 
@@ -36,6 +36,28 @@ test "lamp ages within the limit match" {
   expect of_ages([0, 10], [50, 60]) is none
   expect of_ages([0, 10], [60, 61]) == :partly
   expect of_ages([0, 10], [61, 62]) == :wholly
+}
+
+fn of_measured(amount: Str, first: [Text], second: [Text]) -> Extent? {
+  shots = first.map(value => measured("a", [value], group: "x"))
+    + second.map(value => measured("b", [value], group: "y"))
+  tracker = Tracker(shots, [Factor.setting(0)], tolerating(["a={amount}"], shots))
+  tracker.between("x", "y").first()?.extent
+}
+
+test "values within a setting's tolerance are in common" {
+  expect of_measured("0.1", ["4.97", "5.03"], ["5.01", "5.1"]) is none
+  expect of_measured("0.1", ["4.97", "5.03"], ["5.13", "5.14"]) == :partly
+  expect of_measured("0.1", ["4.97", "5.03"], ["5.131", "5.14"]) == :wholly
+}
+
+test "groups whose ranges overlap can still have no value in common" {
+  expect of_measured("1%", ["1", "10"], ["5"]) == :wholly
+}
+
+test "a value that isn't a number is only in common with itself" {
+  expect of_measured("9", ["off", "1"], ["off", "20"]) == :partly
+  expect of_measured("9", ["off", "1"], ["auto", "1 mW"]) == :wholly
 }
 
 expect of_gains([], [1]) is none
