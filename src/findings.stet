@@ -1,4 +1,5 @@
 // Runs the whole check on an experiment.
+import ./allowances { Allowance }
 import ./channel { Channel, Columns, Lacking }
 import ./comparisons { Comparison }
 import ./experiment { Experiment }
@@ -12,7 +13,8 @@ pub data Criteria {
   lamp_hours: AgeSpread,  // how far lamp age may vary in a set, by the lamp's counter
   lamp_days: AgeSpread,   // the same by the calendar, where there's no counter
   splits_sessions: Bool,
-  control: Text? = none,  // the group to compare the others with, in place of every pair
+  control: Text? = none,             // the group to compare the others with, in place of every pair
+  allowances: List<Allowance> = [],  // for the settings that may vary
 }
 
 // What was found in one color channel.
@@ -72,6 +74,7 @@ fn check_channel(study: Experiment, name: Str, criteria: Criteria) -> Findings {
   tolerance = Tolerance {
     lamp_age: if columns.has_lamp_counter { criteria.lamp_hours } else { criteria.lamp_days },
     splits_sessions: criteria.splits_sessions,
+    scales: sets.scales_for(shots, columns.settings, criteria.allowances),
   }
 
   image_sets = sets.divide(shots, tolerance)

@@ -4,6 +4,7 @@
 import cli
 import io
 import system
+import ./allowances
 import ./experiment { Experiment }
 import ./findings { Criteria, Findings }
 import ./groups
@@ -28,6 +29,7 @@ data Options {
   log: cli.File,  // the service log, as CSV with the columns date and event
   control: Text?,  // compare each group with this one only
   ignore: List<Text>,  // a column that doesn't affect brightness
+  tolerance: List<Text>,  // how far a measured setting may vary, as in power_mw=0.2 or exposure=1%
   lamp_hours: AgeLimit = 50,  // how far lamp_hours may vary within a set
   lamp_days: AgeLimit = 30,  // how many days a set may span, if lamp_hours isn't recorded
   split_sessions: Bool,  // never put two sessions in one set
@@ -40,6 +42,7 @@ Options is cli.Cli {
   log as "--log FILE"
   control as "--control GROUP"
   ignore as "--ignore COLUMN"
+  tolerance as "--tolerance COLUMN=AMOUNT"
 }
 
 fn read_sheet(file: cli.File) -> Sheet {
@@ -84,6 +87,11 @@ fn main() -> u8 {
   claim before findings.check(checked, asked) {
     (last read_experiment returned read and identical(read, checked))
       and (last cli.read<Options> returned given and are_asked_for(asked, given))
+      and (last allowances.read returned allowed and identical(allowed, asked.allowances))
+  }
+
+  claim before allowances.read(typed, _, _) {
+    last cli.read<Options> returned given and typed == given.tolerance
   }
 
   // Either form of output is written from what the check found.
@@ -103,11 +111,16 @@ fn main() -> u8 {
 
   options = cli.read<Options>("scopecheck", reject_repeats: true) catch e { return cli.report(e) }
   study = read_experiment(options) catch e { return report_error(2, e.message) }
+  allowed = allowances.read(options.tolerance, study.setting_columns, options.ignore) catch e {
+    return report_error(2, e.message)
+  }
+
   criteria = Criteria {
     lamp_hours: options.lamp_hours * 1h,
     lamp_days: options.lamp_days * 24h,
     splits_sessions: options.split_sessions,
     control: options.control,
+    allowances: allowed,
   }
 
   channels = findings.check(study, criteria)

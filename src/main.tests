@@ -218,7 +218,7 @@ test "a second service log isn't read in place of the first" with scenarios {
   })
 }
 
-test "only --ignore can be repeated" with scenarios {
+test "only --ignore and --tolerance can be repeated" with scenarios {
   with_tool(() => {
     expect run("--groups in.csv").exit_code == 2
     expect run("--control control --control treated").exit_code == 2

@@ -78,7 +78,7 @@ pub spec fn points_to_fair_sets(found: Findings) -> Bool {
   every each in found.comparisons { names_the_shared_sets(each, found.sets) }
 }
 
-// Rule 4: images in one set have the same settings, and a lamp age within the limit.
+// Rule 4: every two images in a set match in each setting, and have lamp ages within the limit.
 pub spec fn sets_are_comparable(found: Findings) -> Bool {
   every set in found.sets, a in set.shots, b in set.shots { are_comparable(a, b, found.tolerance) }
 }
@@ -95,10 +95,14 @@ pub spec fn follows_criteria(found: Findings, criteria: Criteria) -> Bool {
   found.tolerance.splits_sessions == criteria.splits_sessions
     and found.tolerance.lamp_age
       == if found.columns.has_lamp_counter { criteria.lamp_hours } else { criteria.lamp_days }
+    and every index, name in found.columns.settings {
+      found.tolerance.scales.get(index)?.allowance
+        == criteria.allowances.first_where(each => each.column == name)
+    }
 }
 
 // Rule 5: each setting, the session and the lamp age is said to track the treatment exactly when
-// the two groups have no value of it in common.
+// no value of one group matches any of the other.
 pub spec fn names_what_parts_the_groups(found: Findings) -> Bool {
   placed = found.sets.flat_map(set => set.shots)
   every each in found.comparisons, factor: Factor {
