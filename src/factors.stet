@@ -27,7 +27,11 @@ pub fn Factor.name(self, columns: Columns) -> Text {
 
 pub fn Factor.is_alike(self, a: Shot, b: Shot, tolerance: Tolerance) -> Bool {
   match self {
-    :setting(index) => a.settings[index] == b.settings[index]
+    :setting(index) => {
+      (ours, theirs) = (a.settings[index], b.settings[index])
+      tolerance.label(index, ours) == tolerance.label(index, theirs)
+        and tolerance.band(index, ours).overlaps(tolerance.band(index, theirs))
+    }
     :service => a.period == b.period
     :session => a.session == b.session
     :lamp_age => a.lamp_age <= b.lamp_age + tolerance.lamp_age
@@ -50,9 +54,22 @@ pub fn dividing(
 }
 
 // Lists the values that some images have. There has to be at least one image.
-pub fn Factor.values(self, shots: [Shot], columns: Columns, log: ServiceLog) -> Text {
+pub fn Factor.values(
+  self,
+  shots: [Shot],
+  columns: Columns,
+  tolerance: Tolerance,
+  log: ServiceLog,
+) -> Text {
   match self {
-    :setting(index) => tally(shots.map(shot => shot.settings[index]))
+    :setting(index) => {
+      values = shots.map(shot => shot.settings[index])
+      if tolerance.scales.get(index) is some(scale) {
+        scale.describe(values)
+      } else {
+        tally(values)
+      }
+    }
     :service => tally(shots.map(shot => log.period_name(shot.period)))
     :session => tally(shots.map(shot => shot.session))
     :lamp_age => {

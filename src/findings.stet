@@ -22,6 +22,7 @@ pub data Findings {
   channel: Text,
   columns: Columns,
   tolerance: Tolerance,
+  allowances: List<Allowance>,  // those that apply here, in the order given
   sets: List<ImageSet>,
   lacking: List<Lacking>,
   strays: List<Strays>,
@@ -79,10 +80,12 @@ fn check_channel(study: Experiment, name: Str, criteria: Criteria) -> Findings {
 
   image_sets = sets.divide(shots, tolerance)
   tracker = Tracker(shots, factors.all_in(columns), tolerance)
+  allowances = criteria.allowances.filter(each => columns.settings.has(each.column))
   found = Findings {
     channel: name,
     columns,
     tolerance,
+    allowances,
     sets: image_sets,
     lacking,
     strays: strays.find(image_sets),

@@ -74,7 +74,7 @@ fn images(count: Int) -> Text { count.with_noun("image", "images") }
 fn set_name(index: Int) -> Text { "set {index + 1}" }
 
 fn values(factor: Factor, shots: [Shot], study: Experiment, found: Findings) -> Text {
-  factor.values(shots, found.columns, study.log)
+  factor.values(shots, found.columns, found.tolerance, study.log)
 }
 
 fn Page.sets(edit self, study: Experiment, found: Findings) {
@@ -87,6 +87,10 @@ fn Page.sets(edit self, study: Experiment, found: Findings) {
   }
 
   @line(1, "Lamp age {source}, and may vary by {limit} in a set.")
+  for each in found.allowances {
+    @line(1, "{each.column} may vary by {each.as_typed} in a set.")
+  }
+
   blank = study.setting_columns.filter(name => not columns.settings.has(name))
   if blank.size > 0 {
     @line(1, "Never recorded here, so not compared: {blank.join(", ")}")

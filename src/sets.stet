@@ -45,25 +45,40 @@ pub fn scales_for(shots: [Shot], names: [Text], allowed: [Allowance]) -> Map<Int
 }
 
 // The images are in order of lamp age, and `counts` says how many each group has.
-pub type ImageSet { pub readonly shots: List<Shot>, pub readonly counts: Map<Text, Int> }
+pub type ImageSet {
+  pub readonly shots: List<Shot>,
+  pub readonly counts: Map<Text, Int>,
+  setting_extremes: List<Int>,  // where the lowest and the highest of each varying setting are
+}
   claim @shots.size > 0
   claim every group: Text {
     @counts.has(group) == any shot in @shots { shot.group == group }
   }
 
-fn ImageSet.new(take shots: List<Shot>) -> ImageSet {
+fn ImageSet.new(take shots: List<Shot>, tolerance: Tolerance) -> ImageSet {
   proved require shots.size > 0
 
   shots.sort_by(shot => shot.lamp_age)
   var counts = Map<Text, Int>()
   for shot in shots { counts.increment(shot.group) }
-  ImageSet { shots, counts }
+
+  var setting_extremes = List<Int>()
+  for index, scale in tolerance.scales {
+    values = shots.map(shot => scale.band(shot.settings[index]))
+    ends = [values.find_min_by(band => band), values.find_max_by(band => band)]
+    setting_extremes.extend(ends.filter_map(at => at))
+  }
+
+  ImageSet { shots, counts, setting_extremes }
 }
 
 pub fn ImageSet.count(self, group: Str) -> Int { @counts.get(group) else 0 }
 
-// The images with the lowest and the highest lamp age, which show all that defines the set.
-pub fn ImageSet.extremes(self) -> List<Shot> { [@shots[0], @shots[@shots.size - 1]] }
+// The images with the lowest and the highest lamp age, and of each setting that may vary, which
+// show all that defines the set.
+pub fn ImageSet.extremes(self) -> List<Shot> {
+  ([0, @shots.size - 1] + @setting_extremes).map(at => @shots[at])
+}
 
 fn ImageSet.begun(self) -> Moment {
   @shots.map(shot => shot.taken.start).min() else panic("no set is empty")
@@ -111,7 +126,7 @@ pub fn divide(shots: [Shot], tolerance: Tolerance) -> List<ImageSet> {
   kinds = kinds_of(shots, tolerance)
   regions = List.filled_by(shots.size, at => region_of(shots[at], kinds[at], tolerance))
   clusters = packing.pack(regions, preferred_pieces(shots, kinds, tolerance))
-  var sets = clusters.map(members => ImageSet(members.map(at => shots[at])))
+  var sets = clusters.map(members => ImageSet(members.map(at => shots[at]), tolerance))
   sets.sort_by(set => set.begun())
   sets
 }

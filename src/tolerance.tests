@@ -32,6 +32,178 @@ const two_channels = """
   d2,BF,2026-03-02 09:30,10,,101
   """
 
+test "each tolerance is named where it applies, in the order given and as typed" with scenarios {
+  expected = """
+    Channel GFP
+      Lamp age is read from the counter, and may vary by 50 hours in a set.
+      power_mw may vary by 0.10 in a set.
+      exposure_ms may vary by 1% in a set.
+
+      Set 1
+        exposure_ms: 200 to 202
+        power_mw: 1 to 1.1
+        lamp or service: after "lamp replaced" (2026-01-12)
+        session: 2026-03-02 09:00
+        lamp age: 100 to 101 hours
+        2 images of control: c1, c2
+        2 images of drug: d1, d2
+
+      Groups that the sets connect: control + drug
+
+      control vs drug: compare within set 1 (2 vs 2 images)
+
+    Channel BF
+      Lamp age is read from the counter, and may vary by 50 hours in a set.
+      exposure_ms may vary by 1% in a set.
+      Never recorded here, so not compared: power_mw
+
+      Set 1
+        exposure_ms: 10
+        lamp or service: after "lamp replaced" (2026-01-12)
+        session: 2026-03-02 09:00
+        lamp age: 100 to 101 hours
+        2 images of control: c1, c2
+        2 images of drug: d1, d2
+
+      Groups that the sets connect: control + drug
+
+      control vs drug: compare within set 1 (2 vs 2 images)
+
+    Summary
+      GFP: no warnings
+      BF: no warnings
+
+    """
+  result = run(two_channels, "--tolerance 'Power mW'=0.10 --tolerance exposure_ms=1%")
+  expect result == CommandResult { stdout: expected }
+}
+
+test "a stray is only said to differ in the settings that don't all match" with scenarios {
+  records = """
+    image,channel,time,exposure_ms,power_mw,lamp_hours
+    c1,GFP,2026-03-02 09:00,200,5.00,100
+    c2,GFP,2026-03-02 09:10,200.002,4.97,101
+    d1,GFP,2026-03-02 09:20,199.998,5.03,101
+    d2,GFP,2026-03-02 09:30,200,5.01,102
+    d3,GFP,2026-03-02 09:40,200.001,5.18,102
+    """
+  expected = """
+    Channel GFP
+      Lamp age is read from the counter, and may vary by 50 hours in a set.
+      exposure_ms may vary by 0.01 in a set.
+      power_mw may vary by 0.2 in a set.
+
+      Set 1
+        exposure_ms: 199.998 to 200.002
+        power_mw: 4.97 to 5.03
+        lamp or service: after "lamp replaced" (2026-01-12)
+        session: 2026-03-02 09:00
+        lamp age: 100 to 102 hours
+        2 images of control: c1, c2
+        2 images of drug: d1, d2
+
+      Set 2
+        exposure_ms: 200.001
+        power_mw: 5.18
+        lamp or service: after "lamp replaced" (2026-01-12)
+        session: 2026-03-02 09:00
+        lamp age: 102 hours
+        1 image of drug: d3
+
+      Stray images
+        d3 (drug): in set 2, apart from set 1
+          power_mw: 5.18 vs 4.97 to 5.03
+
+      Groups that the sets connect: control + drug
+
+      control vs drug: compare within set 1 (2 vs 2 images)
+
+    Summary
+      GFP: 0 of 1 comparison flagged, 1 stray image
+
+    """
+  result = run(records, "--tolerance exposure_ms=0.01 --tolerance power_mw=0.2")
+  expect result == CommandResult { exit_code: 1, stdout: expected }
+}
+
+test "a setting's values are given as a range, and then the others" with scenarios {
+  records = """
+    image,channel,time,power_mw,lamp_hours
+    c1,GFP,2026-03-02 09:00,off,100
+    c2,GFP,2026-03-02 09:10,5.03,100
+    c3,GFP,2026-03-02 09:20,4.97,100
+    d1,GFP,2026-03-02 09:30,10.1,100
+    d2,GFP,2026-03-02 09:40,9.9,100
+    """
+  expected = """
+    Channel GFP
+      Lamp age is read from the counter, and may vary by 50 hours in a set.
+      power_mw may vary by 5% in a set.
+
+      Set 1
+        power_mw: off
+        lamp or service: after "lamp replaced" (2026-01-12)
+        session: 2026-03-02 09:00
+        lamp age: 100 hours
+        1 image of control: c1
+
+      Set 2
+        power_mw: 4.97 to 5.03
+        lamp or service: after "lamp replaced" (2026-01-12)
+        session: 2026-03-02 09:00
+        lamp age: 100 hours
+        2 images of control: c2, c3
+
+      Set 3
+        power_mw: 9.9 to 10.1
+        lamp or service: after "lamp replaced" (2026-01-12)
+        session: 2026-03-02 09:00
+        lamp age: 100 hours
+        2 images of drug: d1, d2
+
+      Stray images
+        c1 (control): in set 1, apart from set 2
+          power_mw: off vs 4.97 to 5.03
+
+      Groups that the sets connect: control | drug
+
+      control vs drug: NO FAIR BASIS, since no set contains both groups
+        power_mw tracks the treatment
+          control: 4.97 to 5.03, off
+          drug: 9.9 to 10.1
+
+    Summary
+      GFP: 1 of 1 comparison flagged, 1 stray image; groups differ in power_mw
+
+    """
+  result = run(records, "--tolerance power_mw=5%")
+  expect result == CommandResult { exit_code: 1, stdout: expected }
+}
+
+test "two sets differ by their lowest and highest values, whenever those were taken"
+    with scenarios {
+  records = """
+    image,channel,time,power,lamp_hours
+    c1,GFP,2026-03-02 09:00,5.1,100
+    c2,GFP,2026-03-02 09:10,5,101
+    d1,GFP,2026-03-02 09:20,5.12,102
+    d2,GFP,2026-03-02 09:30,5.1,103
+    d3,GFP,2026-03-02 09:40,5.25,104
+    """
+  expect run(records, "--tolerance power=0.2").stdout.contains("      power: 5.25 vs 5 to 5.12\n")
+}
+
+test "values that aren't numbers are given in the order taken" with scenarios {
+  records = """
+    image,channel,time,power
+    c1,GFP,2026-03-02 09:20,auto
+    c2,GFP,2026-03-02 09:10,off
+    c3,GFP,2026-03-02 09:30,off
+    d1,GFP,2026-03-02 09:00,5.0
+    """
+  expect run(records, "--tolerance power=1").stdout.contains("control: off, auto\n      drug: 5\n")
+}
+
 test "a drift is cut at its widest gap, and a tie keeps the lower pair" with scenarios {
   records = """
     image,channel,time,power_mw,lamp_hours
