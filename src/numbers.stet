@@ -15,6 +15,9 @@ pub fn Number.whole(value: Int) -> Number {
 pub fn Number.is_negative(self) -> Bool { @numerator.negative }
 
 pub fn Number.is_below(self, other: Number) -> Bool {
+  // Most of a column has the same number of places, and this saves the products.
+  if @denominator == other.denominator { return @numerator.compare(other.numerator) < 0 }
+
   @numerator.mul(other.denominator).compare(other.numerator.mul(@denominator)) < 0
 }
 

@@ -45,8 +45,8 @@ fn join(clusters: [Cluster]) -> List<Cluster> {
 
     var growing = first, nearby = List<Int>()
     is_left[index] = false
-    tree.search(first.common, edit nearby)
-    nearby.retain(at => is_left[at] and bands.meet(first.common, clusters[at].common))
+    tree.search(first.common, index, edit nearby)
+    nearby.retain(at => is_left[at])
     nearby.sort()
     for at in nearby {
       if is_left[at] and bands.meet(growing.common, clusters[at].common) {

@@ -1,28 +1,39 @@
-// Finds the regions that may meet a given one, without trying them all.
+// Finds the regions that meet a given one, without trying them all.
 import ./bands { Band, Region }
 
-// The numbers in a leaf are positions among the regions that the tree was built from. On a fork's
-// axis, no region in `lower` reaches above `lower_to`, and none in `upper` below `upper_from`.
+// A region, and its position among those that the tree was built from.
+pub data Entry { at: Int, region: Region }
+
+// On a fork's axis, no region in `lower` reaches above `lower_to`, and none in `upper` below
+// `upper_from`. A leaf has copies of its regions, which are then close together in memory.
 pub type RegionTree =
-  | leaf(List<Int>)
+  | leaf(List<Entry>)
   | fork(axis: Int, lower: RegionTree, lower_to: Int, upper: RegionTree, upper_from: Int)
 
-const leaf_size = 4
+type LeafSize = Int where it >= 1
 
 // All the regions have to have the same axes, and at least one.
-pub fn RegionTree.of(regions: [Region]) -> RegionTree {
-  build(regions, List.filled_by(regions.size, at => at))
+pub fn RegionTree.of(regions: [Region], leaf_size: LeafSize = 16) -> RegionTree {
+  build(regions, List.filled_by(regions.size, at => at), leaf_size)
 }
 
-fn build(regions: [Region], unsorted: [Int]) -> RegionTree {
-  var members = copy unsorted
-  if members.size <= leaf_size { return :leaf(members) }
+fn build(regions: [Region], unsorted: [Int], leaf_size: LeafSize) -> RegionTree {
+  if unsorted.size <= leaf_size {
+    return :leaf(unsorted.map(at => Entry { at, region: regions[at] }))
+  }
 
-  axis = tightest_axis(regions, members)
+  axis = tightest_axis(regions, unsorted)
+  var members = copy unsorted
   members.sort_by_int(at => regions[at][axis].from)
   (lower, upper) = (members[..members.size / 2], members[members.size / 2..])
   lower_to = lower.map(at => regions[at][axis].to).max() else panic("neither half is empty")
-  :fork(axis, build(regions, lower), lower_to, build(regions, upper), regions[upper[0]][axis].from)
+  :fork(
+    axis,
+    build(regions, lower, leaf_size),
+    lower_to,
+    build(regions, upper, leaf_size),
+    regions[upper[0]][axis].from,
+  )
 }
 
 // Returns the axis on which the bands are narrowest for how far they're spread, since a fork there
@@ -43,13 +54,15 @@ fn tightest_axis(regions: [Region], members: [Int]) -> Int {
   shares.find_min_by(share => share) else panic("there's an axis")
 }
 
-// Adds the position of each region that meets `wanted`, along with some that don't.
-pub fn RegionTree.search(self, wanted: [Band], edit found: List<Int>) {
+// Adds the position of each region that comes after `after` and meets `wanted`.
+pub fn RegionTree.search(self, wanted: [Band], after: Int, edit found: List<Int>) {
   match self {
-    :leaf(members) => found.extend(members)
+    :leaf(entries) => for entry in entries {
+      if entry.at > after and bands.meet(wanted, entry.region) { found.push(entry.at) }
+    }
     :fork(axis, lower, lower_to, upper, upper_from) => {
-      if wanted[axis].from <= lower_to { lower.search(wanted, edit found) }
-      if upper_from <= wanted[axis].to { upper.search(wanted, edit found) }
+      if wanted[axis].from <= lower_to { lower.search(wanted, after, edit found) }
+      if upper_from <= wanted[axis].to { upper.search(wanted, after, edit found) }
     }
   }
 }

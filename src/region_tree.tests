@@ -5,17 +5,23 @@ fn region_of(sides: [Side]) -> Region {
   sides.map(side => Band { from: side.from, to: side.from + side.length / 3 })
 }
 
-test "a search finds each region that meets the wanted one" (drawn: List<[Side; 3]>) {
+test "a search finds just the later regions that meet the wanted one" (drawn: List<[Side; 3]>) {
   regions = drawn.map(sides => region_of(sides))
-  tree = RegionTree.of(regions)
-  for wanted in regions {
+  tree = RegionTree.of(regions, leaf_size: 2)
+  positions = List.filled_by(regions.size, at => at)
+  for after, wanted in regions {
     var found = List<Int>()
-    tree.search(wanted, edit found)
-    for at, region in regions { expect found.has(at) or not bands.meet(wanted, region) }
+    tree.search(wanted, after, edit found)
+    expect found.sorted() == positions.filter(at => at > after and bands.meet(wanted, regions[at]))
   }
 }
 
-test "a search passes over most regions, whichever axis parts them" {
+fn RegionTree.axes(self) -> List<Int> {
+  :fork(axis, lower, _, upper, _) = self else return []
+  [axis] + lower.axes() + upper.axes()
+}
+
+test "the tree forks on the axis that parts the regions, whichever that is" {
   tight = each(0..3)
   regions = List.filled_by(1_000, at => {
     List.filled_by(3, axis => if axis == tight {
@@ -25,7 +31,5 @@ test "a search passes over most regions, whichever axis parts them" {
     })
   })
 
-  var found = List<Int>()
-  RegionTree.of(regions).search(regions[500], edit found)
-  expect found.has(500) and found.size <= leaf_size
+  expect Set.of(RegionTree.of(regions).axes()).keys() == [tight]
 }

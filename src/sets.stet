@@ -44,11 +44,14 @@ pub fn scales_for(shots: [Shot], names: [Text], allowed: [Allowance]) -> Map<Int
   by_position
 }
 
+// Which of a set's images have the lowest and the highest value of a setting that may vary.
+data Range { setting: Int, lowest: Int, highest: Int }
+
 // The images are in order of lamp age, and `counts` says how many each group has.
 pub type ImageSet {
   pub readonly shots: List<Shot>,
   pub readonly counts: Map<Text, Int>,
-  setting_extremes: List<Int>,  // where the lowest and the highest of each varying setting are
+  ranges: List<Range>,
 }
   claim @shots.size > 0
   claim every group: Text {
@@ -62,22 +65,30 @@ fn ImageSet.new(take shots: List<Shot>, tolerance: Tolerance) -> ImageSet {
   var counts = Map<Text, Int>()
   for shot in shots { counts.increment(shot.group) }
 
-  var setting_extremes = List<Int>()
-  for index, scale in tolerance.scales {
-    values = shots.map(shot => scale.band(shot.settings[index]))
-    ends = [values.find_min_by(band => band), values.find_max_by(band => band)]
-    setting_extremes.extend(ends.filter_map(at => at))
-  }
+  ranges = tolerance.scales.map((setting, scale) => {
+    values = shots.map(shot => scale.band(shot.settings[setting]))
+    Range {
+      setting,
+      lowest: values.find_min_by(band => band) else panic("no set is empty"),
+      highest: values.find_max_by(band => band) else panic("no set is empty"),
+    }
+  })
 
-  ImageSet { shots, counts, setting_extremes }
+  ImageSet { shots, counts, ranges }
 }
 
 pub fn ImageSet.count(self, group: Str) -> Int { @counts.get(group) else 0 }
 
-// The images with the lowest and the highest lamp age, and of each setting that may vary, which
-// show all that defines the set.
+// The images with the lowest and the highest lamp age, which show all that defines the set. In each
+// setting that may vary, they're given the set's lowest and highest value in place of their own.
 pub fn ImageSet.extremes(self) -> List<Shot> {
-  ([0, @shots.size - 1] + @setting_extremes).map(at => @shots[at])
+  var low = @shots[0], high = @shots[@shots.size - 1]
+  for Range { setting, lowest, highest } in @ranges {
+    low.settings[setting] = @shots[lowest].settings[setting]
+    high.settings[setting] = @shots[highest].settings[setting]
+  }
+
+  [low, high]
 }
 
 fn ImageSet.begun(self) -> Moment {

@@ -38,3 +38,20 @@ check 1
 
 write_records falling
 check 1
+
+# With --tolerance, 100,000 images whose three settings are all noise, so that hardly two are alike.
+awk 'BEGIN {
+  print "image,group,channel,date,a,b,c,lamp_hours"
+  for (i = 0; i < 100000; i++) {
+    printf "i%d,g%d,GFP,2026-03-02,%.15f,%.15f,%.15f,%d\n", i, i % 4, 5 + rand(), 5 + rand(), \
+      5 + rand(), i / 1000
+  }
+}' > records.csv
+
+for amount in 0 0.00001 0.5%; do
+  code=0
+  timeout 60 "$PROGRAM" records.csv --groups records.csv --log log.csv --tolerance a=2 \
+    --tolerance b=$amount --tolerance c=$amount > report || code=$?
+  [ "$code" = 1 ]
+  [ "$(awk '/^    [0-9]+ images? of / { sum += $1 } END { print sum }' report)" -eq 100000 ]
+done
