@@ -3,7 +3,7 @@
 import server/scenarios { run_command }
 import /src/main as command
 import ./helpers { When }
-import ./plans { Plan }
+import ./plans { Few, Plan }
 
 data Event { from: Int, to: Int, is_lamp: Bool, shown_by: Drop? = none }
 
@@ -89,6 +89,8 @@ data Placed {
   from: Int,
   gain: Int,
   zoom: Int,
+  power: Int,
+  heat: Int,
   period: Int,
   session: Int,
   age: Int,
@@ -120,6 +122,8 @@ fn placed(plan: Plan, events: [Event], channel: Str, image: Int) -> Placed? {
     from: when.from(),
     gain: try row.gain,
     zoom: if plan.ignores_zoom { 0 } else { row.zoom },
+    power: row.power,
+    heat: row.heat,
     period: past.size,
     session: if plan.has_sessions { try row.session } else { session_at(times, when.from()) },
     age: if plan.counter is :absent { when.from() - try lamp_from } else { try row.hours },
@@ -135,21 +139,66 @@ fn are_alike(plan: Plan, a: Placed, b: Placed) -> Bool {
     and (a.session == b.session or not plan.splits_sessions)
 }
 
-// Of the images that are alike, neighbors in lamp age are joined while they fit, the closest first.
-fn set_of(plan: Plan, images: [Placed], wanted: Placed) -> List<Placed> {
-  alike = images.filter(other => are_alike(plan, wanted, other))
-  ages = Set.of(alike.map(each => each.age)).keys().sorted()
-  var ranges = ages.map(age => (age, age))
-  gaps = List.filled_by(ages.size - 1, index => (ages[index], ages[index + 1]))
+// What may vary within a set, in the order in which it's cut.
+type Drifting = heat | power | age
+
+fn Drifting.of_image(self, image: Placed) -> Int {
+  match self {
+    :heat => image.heat
+    :power => image.power
+    :age => image.age
+  }
+}
+
+fn Drifting.limit(self, plan: Plan) -> Int {
+  match self {
+    :heat => plan.heat_tolerance else 0
+    :power => plan.power_tolerance else 0
+    :age => age_limit(plan)
+  }
+}
+
+// Neighboring values are joined while they fit, the closest first.
+fn cut(plan: Plan, images: [Placed], drifting: Drifting) -> List<List<Placed>> {
+  levels = Set.of(images.map(each => drifting.of_image(each))).keys().sorted()
+  var ranges = levels.map(level => (level, level))
+  gaps = List.filled_by(levels.size - 1, index => (levels[index], levels[index + 1]))
   for (low, high) in gaps.sorted_by(gap => gap.1 - gap.0) {
     at = ranges.find_where(range => range.1 == low) else panic("a range ends at each open gap")
     expect ranges[at + 1].0 == high
-    if ranges[at + 1].1 - ranges[at].0 <= age_limit(plan) { ranges[at].1 = ranges.remove(at + 1).1 }
+    if ranges[at + 1].1 - ranges[at].0 <= drifting.limit(plan) {
+      ranges[at].1 = ranges.remove(at + 1).1
+    }
   }
 
-  alike.filter(other => ranges.any(range => {
-    range.0 <= wanted.age <= range.1 and range.0 <= other.age <= range.1
+  ranges.map(range => images.filter(each => range.0 <= drifting.of_image(each) <= range.1))
+}
+
+fn could_be_one(plan: Plan, first: [Placed], second: [Placed]) -> Bool {
+  first.all(a => second.all(b => {
+    Drifting.all.all(each => (each.of_image(a) - each.of_image(b)).abs() <= each.limit(plan))
   }))
+}
+
+// The images that are alike are cut by each thing that drifts. Each piece then joins the first set
+// that it fits.
+fn set_of(plan: Plan, images: [Placed], wanted: Placed) -> List<Placed> {
+  var pieces: List<List<Placed>> = [images.filter(other => are_alike(plan, wanted, other))]
+  for drifting in Drifting.all {
+    pieces = pieces.flat_map(piece => cut(plan, piece, drifting))
+  }
+
+  var sets = List<List<Placed>>()
+  for piece in pieces {
+    if sets.find_where(set => could_be_one(plan, set, piece)) is some(at) {
+      sets[at].extend(piece)
+    } else {
+      sets.push(piece)
+    }
+  }
+
+  found = sets.first_where(set => set.has(wanted)) else panic("each image is in a piece")
+  found.sorted_by(each => each.image)
 }
 
 // Returns the cells of the image's only row in the listing.
@@ -243,17 +292,33 @@ fn tracking(ours: [Int], theirs: [Int], limit: Int) -> Text? {
   if unpaired.size == total { "tracks the treatment" } else { "partly tracks the treatment" }
 }
 
-const factor_names = ["gain", "zoom", "lamp or service", "session", "lamp age"]
+const factor_names = ["gain", "zoom", "power", "heat", "lamp or service", "session", "lamp age"]
 
 fn values(sets: [List<Placed>], group: Int, factor: Int) -> List<Int> {
   members = sets.flat_map(set => set.filter(each => each.group == group))
-  members.map(each => [each.gain, each.zoom, each.period, each.session, each.age][factor])
+  members.map(
+    each => [
+      each.gain,
+      each.zoom,
+      each.power,
+      each.heat,
+      each.period,
+      each.session,
+      each.age,
+    ][factor]
+  )
 }
 
 fn tracked(plan: Plan, sets: [List<Placed>], first: Int, second: Int) -> List<Text> {
   var lines = List<Text>()
   for factor, name in factor_names {
-    limit = if name == "lamp age" { age_limit(plan) } else { 0 }
+    limit = match name {
+      "power" => Drifting.power.limit(plan)
+      "heat" => Drifting.heat.limit(plan)
+      "lamp age" => age_limit(plan)
+      else => 0
+    }
+
     words = tracking(values(sets, first, factor), values(sets, second, factor), limit) else continue
     lines.push("{name} {words}")
   }
@@ -316,4 +381,13 @@ test "the whole command matches the model" (plan: Plan) with scenarios { check_a
 test "it matches the model on experiments that are nearly fair" (plan: Plan, has_extra: Bool)
     with scenarios {
   check_against_model(plan.balanced(has_extra))
+}
+
+// Most drawn images are parted by something else, which leaves the tolerances little to decide.
+test "it matches the model where only the drifts part the images" (
+  plan: Plan,
+  power: Few,
+  heat: Few,
+) with scenarios {
+  check_against_model(plan.drifting(power, heat))
 }

@@ -8,7 +8,18 @@ type Either = Int where 0 <= it <= 1
 // findings.tests tries those times.
 type Time = When where it.hour is not :first_minute | :last_minute | :last_second
 
-data Exposure { when: Time, gain: Either, zoom: Either, session: Either, hours: Few }
+type Measured = Int where 0 <= it <= 4
+
+data Exposure {
+  when: Time,
+  gain: Either,
+  zoom: Either,
+  power: Measured,
+  heat: Measured,
+  session: Either,
+  hours: Few,
+}
+
 data Image { group: Few, red: Exposure, green: Exposure }
 type Images = List<Image> where it.size <= 10
 
@@ -42,6 +53,10 @@ pub data Plan {
   control: Either?,
   lamp_hours: Few,
   lamp_days: Few,
+
+  // These two settings only vary if they have a tolerance.
+  power_tolerance: Few?,
+  heat_tolerance: Few?,
 }
 
 // A row of the records. What's none is left blank.
@@ -51,6 +66,8 @@ pub data Row {
   when: When?,
   gain: Int?,
   zoom: Int,
+  power: Int,
+  heat: Int,
   session: Int?,
   hours: Int?,
 }
@@ -66,6 +83,17 @@ pub fn Plan.balanced(self, has_extra: Bool) -> Plan {
 
   others = if has_extra { twins + [@second] } else { twins }
   Plan { ..self, second: @first, others, flaws: if has_extra { [] } else { @flaws } }
+}
+
+// Makes all the images alike, apart from their measured settings and their counters.
+pub fn Plan.drifting(self, power_tolerance: Few, heat_tolerance: Few) -> Plan {
+  var plan = Plan { ..self, power_tolerance, heat_tolerance, log: [], counter: :jumpy }
+  plan.is_gain_steady = true
+  plan.ignores_zoom = true
+  plan.splits_sessions = false
+  plan.second.red.when = @first.red.when
+  for edit image in plan.others { image.red.when = @first.red.when }
+  plan
 }
 
 // The first two images have no flaws.
@@ -108,6 +136,8 @@ fn Plan.row(self, image: Int, channel: Str, taken: Exposure) -> Row {
     when: taken.when,
     gain: if @is_gain_steady { 1 } else { Int(taken.gain) },
     zoom: taken.zoom,
+    power: if @power_tolerance is none { 1 } else { taken.power },
+    heat: if @heat_tolerance is none { 1 } else { taken.heat },
     session: if @has_sessions { Int(taken.session) } else { none },
     hours: match @counter {
       :absent => none
@@ -122,9 +152,10 @@ fn cell(number: Int?) -> Text {
 }
 
 pub fn Plan.files(self) -> List<(Text, Text)> {
-  var records = "image,channel,time,gain,zoom,session,lamp_hours\n"
+  var records = "image,channel,time,gain,zoom,power,heat,session,lamp_hours\n"
   for row in @rows() {
-    numbers = [row.gain, row.zoom, row.session, row.hours].map(number => cell(number))
+    numbers =
+      [row.gain, row.zoom, row.power, row.heat, row.session, row.hours].map(number => cell(number))
     records.add("i{row.image},{row.channel},{row.when?.text() else ""},{numbers.join(",")}\n")
   }
 
@@ -143,5 +174,7 @@ pub fn Plan.arguments(self) -> Text {
   if @ignores_zoom { line.add(" --ignore zoom") }
   if @splits_sessions { line.add(" --split-sessions") }
   if @control is some(group) { line.add(" --control g{group}") }
+  if @power_tolerance is some(amount) { line.add(" --tolerance power={amount}") }
+  if @heat_tolerance is some(amount) { line.add(" --tolerance heat={amount}") }
   line
 }
