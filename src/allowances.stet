@@ -1,5 +1,5 @@
 // What --tolerance allows: how far a measured setting may vary.
-import ./numbers { Number }
+import ./numbers { Number, is_less }
 import ./sheet { InputError }
 
 pub type Allowance {
@@ -8,10 +8,13 @@ pub type Allowance {
   amount: Number,
   is_percentage: Bool,
 }
+  claim @amount.top() >= 0
+  claim not @is_percentage or @amount.top() <= 100 * @amount.bottom()
 
 // Whether `high` is above `low` by the amount or less. Each side is multiplied by all the
 // denominators, which leaves whole numbers.
 pub spec fn Allowance.reaches(self, low: Number, high: Number) -> Bool {
+  opaque
   (from, to) = (low.top() * high.bottom(), high.top() * low.bottom())
   if @is_percentage {
     (to - from) * 100 * @amount.bottom() <= @amount.top() * min(max(from, -from), max(to, -to))
@@ -64,10 +67,41 @@ fn parse(column: Str, text: Str) -> Allowance? {
 
 // Returns the highest number that matches `number`.
 pub fn Allowance.reach(self, number: Number) -> Number {
+  claim every other: Number { is_less(result, other) == not @reaches(number, other) }
+
   if not @is_percentage { return number.plus(@amount) }
 
   // A percentage is of the number that's nearer to zero, which below zero is the higher one.
   hundred = Number.whole(100)
   factor = hundred.plus(@amount).over(hundred)
-  if number.is_negative() { number.over(factor) } else { number.times(factor) }
+  highest = if number.is_negative() { number.over(factor) } else { number.times(factor) }
+  spec (part, whole) = (@amount.top(), 100 * @amount.bottom())
+  prove factor.top() == whole + part and factor.bottom() == whole
+  prove every other: Number { is_less(highest, other) == not @reaches(number, other) } by {
+    from = number.top() * other.bottom()
+    to = other.top() * number.bottom()
+    is_within_factor(from, to, part, whole)
+    prove (from < 0) == number.is_negative()
+    prove @reaches(number, other)
+      == ((to - from) * whole <= part * min(max(from, -from), max(to, -to)))
+    prove is_less(highest, other)
+      == if from < 0 {
+        to * (whole + part) > from * whole
+      } else {
+        to * whole > from * (whole + part)
+      }
+  }
+
+  highest
+}
+
+// A share of `part` in `whole` is the same as a factor of (whole + part) / whole.
+proof fn is_within_factor(from: Int, to: Int, part: Int, whole: Int) {
+  require 0 <= part <= whole and whole > 0
+  claim ((to - from) * whole <= part * min(max(from, -from), max(to, -to)))
+    == if from < 0 {
+      to * (whole + part) <= from * whole
+    } else {
+      to * whole <= from * (whole + part)
+    }
 }

@@ -2,7 +2,7 @@
 
 // A band reaches from a value up to the highest one that matches it. So two values match exactly
 // when their bands overlap.
-pub data Band { from: Int, to: Int }
+pub data Band { from: Int, to: Int } where from <= to
 
 Band is Ordered
 
@@ -31,7 +31,23 @@ pub fn meet(a: [Band], b: [Band]) -> Bool {
 
 // Shrinks a region to the part that it has in common with another.
 pub fn narrow(edit region: Region, other: [Band]) {
+  proved require do_meet(region, other)
+  claim region.size == other.size
+  claim every third: Region {
+    do_meet(region, third) == (do_meet(old region, third) and do_meet(other, third))
+  }
+
   for axis, band in other {
+    invariant region.size == other.size
+    invariant every at, each in region {
+      if at < axis {
+        each.from == max((old region)[at].from, other[at].from)
+          and each.to == min((old region)[at].to, other[at].to)
+      } else {
+        each == (old region)[at]
+      }
+    }
+
     region[axis] = Band {
       from: max(region[axis].from, band.from),
       to: min(region[axis].to, band.to),

@@ -6,15 +6,43 @@ pub type Number { numerator: Integer, denominator: Integer }
   claim @denominator.value() > 0
 
 pub spec fn Number.top(self) -> Int { @numerator.value() }
-pub spec fn Number.bottom(self) -> Int { @denominator.value() }
+
+pub spec fn Number.bottom(self) -> Int {
+  claim result > 0
+
+  @denominator.value()
+}
+
+pub spec fn is_less(a: Number, b: Number) -> Bool {
+  opaque
+  a.top() * b.bottom() < b.top() * a.bottom()
+}
+
+// This is what sorting and searching need of `is_less`.
+pub proof fn are_in_order() {
+  claim every a: Number, b: Number { not (is_less(a, b) and is_less(b, a)) }
+  claim every a: Number, b: Number, c: Number {
+    not is_less(a, c) or is_less(a, b) or is_less(b, c)
+  } by {
+    lies_on_one_side(a, b, c)
+  }
+}
+
+proof fn lies_on_one_side(a: Number, b: Number, c: Number) {
+  claim not is_less(a, c) or is_less(a, b) or is_less(b, c)
+}
 
 pub fn Number.whole(value: Int) -> Number {
+  claim result.top() == value and result.bottom() == 1
+
   Number { numerator: Integer.from_int(value), denominator: Integer.from_int(1) }
 }
 
 pub fn Number.is_negative(self) -> Bool { @numerator.negative }
 
 pub fn Number.is_below(self, other: Number) -> Bool {
+  claim result == is_less(self, other)
+
   // Most of a column has the same number of places, and this saves the products.
   if @denominator == other.denominator { return @numerator.compare(other.numerator) < 0 }
 
@@ -22,6 +50,9 @@ pub fn Number.is_below(self, other: Number) -> Bool {
 }
 
 pub fn Number.plus(self, other: Number) -> Number {
+  claim result.top() == @top() * other.bottom() + other.top() * @bottom()
+  claim result.bottom() == @bottom() * other.bottom()
+
   Number {
     numerator: @numerator.mul(other.denominator).add(other.numerator.mul(@denominator)),
     denominator: @denominator.mul(other.denominator),
@@ -33,6 +64,8 @@ pub fn Number.minus(self, other: Number) -> Number {
 }
 
 pub fn Number.times(self, other: Number) -> Number {
+  claim result.top() == @top() * other.top() and result.bottom() == @bottom() * other.bottom()
+
   Number {
     numerator: @numerator.mul(other.numerator),
     denominator: @denominator.mul(other.denominator),
@@ -41,6 +74,7 @@ pub fn Number.times(self, other: Number) -> Number {
 
 pub fn Number.over(self, divisor: Number) -> Number {
   proved require divisor.top() > 0
+  claim result.top() == @top() * divisor.bottom() and result.bottom() == @bottom() * divisor.top()
 
   @times(Number { numerator: divisor.denominator, denominator: divisor.numerator })
 }

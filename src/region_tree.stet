@@ -1,5 +1,5 @@
 // Finds the regions that meet a given one, without trying them all.
-import ./bands { Band, Region }
+import ./bands { Band, Region, do_meet }
 
 // A region, and its position among those that the tree was built from.
 pub data Entry { at: Int, region: Region }
@@ -10,14 +10,39 @@ pub type RegionTree =
   | leaf(List<Entry>)
   | fork(axis: Int, lower: RegionTree, lower_to: Int, upper: RegionTree, upper_from: Int)
 
+pub spec fn RegionTree.has(self, entry: Entry) -> Bool {
+  match self {
+    :leaf(entries) => entries.has(entry)
+    :fork(_, lower, _, upper, _) => lower.has(entry) or upper.has(entry)
+  }
+}
+
+// Whether each fork's limits are true of the regions below it.
+pub spec fn RegionTree.is_sound(self) -> Bool {
+  :fork(axis, lower, lower_to, upper, upper_from) = self else return true
+  lower.is_sound() and upper.is_sound() and every entry: Entry {
+    (not lower.has(entry) or (entry.region.get(axis) is some(band) and band.to <= lower_to))
+      and (not upper.has(entry)
+        or (entry.region.get(axis) is some(band) and upper_from <= band.from))
+  }
+}
+
 type LeafSize = Int where it >= 1
 
 // All the regions have to have the same axes, and at least one.
 pub fn RegionTree.of(regions: [Region], leaf_size: LeafSize = 16) -> RegionTree {
+  claim result.is_sound()
+  claim every at, region in regions { result.has(Entry { at, region }) }
+
   build(regions, List.filled_by(regions.size, at => at), leaf_size)
 }
 
 fn build(regions: [Region], unsorted: [Int], leaf_size: LeafSize) -> RegionTree {
+  claim result.is_sound()
+  claim every entry: Entry {
+    result.has(entry) == (unsorted.has(entry.at) and regions.get(entry.at) == entry.region)
+  }
+
   if unsorted.size <= leaf_size {
     return :leaf(unsorted.map(at => Entry { at, region: regions[at] }))
   }
@@ -27,12 +52,13 @@ fn build(regions: [Region], unsorted: [Int], leaf_size: LeafSize) -> RegionTree 
   members.sort_by_int(at => regions[at][axis].from)
   (lower, upper) = (members[..members.size / 2], members[members.size / 2..])
   lower_to = lower.map(at => regions[at][axis].to).max() else panic("neither half is empty")
+  upper_from = upper.map(at => regions[at][axis].from).min() else panic("neither half is empty")
   :fork(
     axis,
     build(regions, lower, leaf_size),
     lower_to,
     build(regions, upper, leaf_size),
-    regions[upper[0]][axis].from,
+    upper_from,
   )
 }
 
@@ -56,6 +82,12 @@ fn tightest_axis(regions: [Region], members: [Int]) -> Int {
 
 // Adds the position of each region that comes after `after` and meets `wanted`.
 pub fn RegionTree.search(self, wanted: [Band], after: Int, edit found: List<Int>) {
+  proved require @is_sound()
+  claim every at in old found { found.has(at) }
+  claim every entry: Entry {
+    if @has(entry) and entry.at > after and do_meet(wanted, entry.region) { found.has(entry.at) }
+  }
+
   match self {
     :leaf(entries) => for entry in entries {
       if entry.at > after and bands.meet(wanted, entry.region) { found.push(entry.at) }

@@ -1,7 +1,7 @@
 // Puts in order the numbers that a channel has for a setting with a tolerance.
 import ./allowances { Allowance }
 import ./bands { Band }
-import ./numbers { Number }
+import ./numbers { Number, is_less }
 
 // The band of a value that isn't a number, which overlaps no number's.
 pub const off_scale = Band.at(-1)
@@ -12,26 +12,135 @@ pub type Scale {
   ascending: List<Number>,
   bands: Map<Text, Band>,  // by the value as it's written
 }
+  claim every value, band in @bands { numbers.in_cell(value) is not none and band.from >= 0 }
+  claim every a, ours in @bands, b, theirs in @bands {
+    ours.overlaps(theirs) == @allowance.lets_match(a, b)
+  }
+
+// Whether the scale has the value, if that's a number.
+pub spec fn Scale.covers(self, value: Text) -> Bool {
+  @bands.has(value) or numbers.in_cell(value) is none
+}
 
 pub fn Scale.new(values: [Text], allowance: Allowance) -> Scale {
+  claim result.allowance == allowance
+  claim every value in values { result.covers(value) }
+
   var found = Map<Text, Number>()
-  for value in values {
+  for index, value in values {
+    invariant every known, number in found { numbers.in_cell(known) == number }
+    invariant every done in values[..index] { found.has(done) or numbers.in_cell(done) is none }
+
     if not found.has(value) and numbers.in_cell(value) is some(number) { found[value] = number }
   }
 
-  var ascending = found.values()
-  ascending.sort_with((a, b) => a.is_below(b))
-
+  ascending = in_order(found.values())
   var bands = Map<Text, Band>()
   for value, number in found {
-    reach = allowance.reach(number)
-    bands[value] = Band {
-      from: ascending.partition_point(each => each.is_below(number)),
-      to: ascending.partition_point(each => not reach.is_below(each)) - 1,
+    invariant every done, band in bands {
+      found.has(done) and is_band_of(band, found[done], ascending, allowance)
     }
+
+    bands[value] = band_of(number, ascending, allowance)
+  }
+
+  prove every _, number in found { ascending.has(number) }
+  prove every a, ours in bands, b, theirs in bands {
+    (ours.from <= theirs.to) == allowance.reaches(found[b], found[a])
+  } by {
+    starts_within_reach(ours, theirs, found[a], found[b], ascending, allowance)
   }
 
   Scale { allowance, ascending, bands }
+}
+
+spec fn is_ascending(all: [Number]) -> Bool {
+  every j in 0..all.size, i in 0..j { not is_less(all[j], all[i]) }
+}
+
+fn in_order(take all: List<Number>) -> List<Number> {
+  claim is_ascending(result) and is_permutation(result, old all)
+
+  proof numbers.are_in_order()
+  all.sort_with((a, b) => a.is_below(b))
+
+  // The prover can't follow a sort whose comparison allocates, so the order is checked.
+  for index, number in all {
+    invariant is_ascending(all[..index])
+
+    if index > 0 and number.is_below(all[index - 1]) { panic("the sort put them in order") }
+  }
+
+  all
+}
+
+// Whether the band's start and end tell each of the numbers that's below this one, or out of reach.
+spec fn is_band_of(band: Band, number: Number, ascending: [Number], allowance: Allowance) -> Bool {
+  0 <= band.from
+    and (every at, other in ascending { (at < band.from) == is_less(other, number) })
+    and every other in ascending, start in 0..ascending.size {
+      if not is_less(ascending[start], other) and not is_less(other, ascending[start]) {
+        (start <= band.to) == allowance.reaches(number, other)
+      } else {
+        true
+      }
+    }
+}
+
+fn band_of(number: Number, ascending: [Number], allowance: Allowance) -> Band {
+  proved require is_ascending(ascending)
+  claim is_band_of(result, number, ascending, allowance)
+
+  reach = allowance.reach(number)
+  Band {
+    from: count_below(ascending, number, with_equals: false),
+    to: count_below(ascending, reach, with_equals: true) - 1,
+  }
+}
+
+spec fn is_counted(number: Number, limit: Number, with_equals: Bool) -> Bool {
+  if with_equals { not is_less(limit, number) } else { is_less(number, limit) }
+}
+
+// This is partition_point written out, which the prover can't follow either.
+fn count_below(ascending: [Number], limit: Number, with_equals: Bool) -> Int {
+  proved require is_ascending(ascending)
+  claim 0 <= result <= ascending.size
+  claim every at, number in ascending { (at < result) == is_counted(number, limit, with_equals) }
+
+  proof numbers.are_in_order()
+  var low = 0, high = ascending.size
+  while low < high {
+    invariant 0 <= low <= high <= ascending.size
+    invariant every at in 0..low { is_counted(ascending[at], limit, with_equals) }
+    invariant every at in high..ascending.size { not is_counted(ascending[at], limit, with_equals) }
+
+    middle = (low + high) / 2
+    number = ascending[middle]
+    counts = if with_equals { not limit.is_below(number) } else { number.is_below(limit) }
+    if counts { low = middle + 1 } else { high = middle }
+  }
+
+  low
+}
+
+proof fn starts_within_reach(
+  ours: Band,
+  theirs: Band,
+  a: Number,
+  b: Number,
+  ascending: [Number],
+  allowance: Allowance,
+) {
+  require is_ascending(ascending) and ascending.has(a)
+  require is_band_of(ours, a, ascending, allowance) and is_band_of(theirs, b, ascending, allowance)
+  claim (ours.from <= theirs.to) == allowance.reaches(b, a)
+
+  numbers.are_in_order()
+  prove ours.from < ascending.size
+  first = ascending[ours.from]
+  prove not is_less(first, a)
+  prove not is_less(a, first)
 }
 
 pub fn Scale.is_number(self, value: Str) -> Bool { @bands.has(value) }
