@@ -48,7 +48,7 @@ pub data Channel { name: Text, columns: Columns, shots: List<Shot>, lacking: Lis
 
 // The image is wholly after the events before its period, and wholly before the rest.
 pub spec fn is_placed_in_time(shot: Shot, log: ServiceLog) -> Bool {
-  every index, event in log.events {
+  0 <= shot.period <= log.events.size and every index, event in log.events {
     if index < shot.period {
       event.during.is_before(shot.taken)
     } else {

@@ -52,6 +52,7 @@ pub fn check(study: Experiment, criteria: Criteria) -> List<Findings> {
   claim every found in result { rules.is_true_to_the_records(found, study) }
   claim every found in result { rules.follows_criteria(found, criteria) }
   claim every found in result { rules.names_what_parts_the_groups(found) }
+  claim every found in result { rules.no_sets_could_be_one(found, study) }
 
   study.channels.keys().map(name => check_channel(study, name, criteria))
 }
@@ -70,6 +71,7 @@ fn check_channel(study: Experiment, name: Str, criteria: Criteria) -> Findings {
   claim rules.is_true_to_the_records(result, study)
   claim rules.follows_criteria(result, criteria)
   claim rules.names_what_parts_the_groups(result)
+  claim rules.no_sets_could_be_one(result, study)
 
   Channel { columns, shots, lacking, .. } = Channel.of(study, name)
   tolerance = Tolerance {
@@ -94,7 +96,8 @@ fn check_channel(study: Experiment, name: Str, criteria: Criteria) -> Findings {
     ),
   }
 
+  proof rules.periods_stand_for_events(found, study)
   proof rules.drops_divide_sets(found, study)
-  proof rules.sets_stand_for_images(found.sets, shots, found.tolerance)
+  proof rules.sets_stand_for_images(found, shots)
   found
 }

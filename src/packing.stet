@@ -52,10 +52,7 @@ spec fn times_packed(clusters: [Cluster], at: Int) -> Int {
 // Returns the positions of each cluster's regions, in order. `pieces` proposes which to keep
 // together, and the lower its number, the sooner a piece may join another.
 pub fn pack(regions: [Region], pieces: [Int]) -> List<List<Int>> {
-  claim every at: Int {
-    result.sum(members => members.count_of(at)) == if 0 <= at < regions.size { 1 } else { 0 }
-  }
-
+  claim is_permutation(result.flat_map(members => members), range_list(0, regions.size))
   claim every members in result { members.size > 0 }
   claim every i, first in result, j, second in result {
     fit_together(first, second, regions) == (i == j)
@@ -69,15 +66,41 @@ pub fn pack(regions: [Region], pieces: [Int]) -> List<List<Int>> {
   }
 
   packed = clusters.map(cluster => cluster.members.sorted())
-  prove every index, members in packed, at: Int {
-    members.count_of(at) == clusters[index].members.count_of(at)
+  proof hold_each_once(clusters, packed, regions.size)
+  packed
+}
+
+proof fn hold_each_once(clusters: [Cluster], packed: [List<Int>], size: Size) {
+  require every at: Int {
+    times_packed(clusters, at) == if 0 <= at < size { 1 } else { 0 }
+  }
+
+  require packed.size == clusters.size
+  require every index, members in packed { is_permutation(members, clusters[index].members) }
+  claim is_permutation(packed.flat_map(members => members), range_list(0, size))
+
+  all = packed.flat_map(members => members)
+  prove every at: Int { all.count_of(at) == times_packed(clusters, at) } by {
+    count_together(clusters, packed, at)
   }
 
   prove every at: Int {
-    packed.sum(members => members.count_of(at)) == times_packed(clusters, at)
+    range_list(0, size).count_of(at) == if 0 <= at < size { 1 } else { 0 }
   }
 
-  packed
+  prove every members in packed, at in members { Int.min_value() <= at <= Int.max_value() }
+}
+
+proof fn count_together(clusters: [Cluster], packed: [List<Int>], at: Int) {
+  require packed.size == clusters.size
+  require every index, members in packed { is_permutation(members, clusters[index].members) }
+  claim packed.flat_map(members => members).count_of(at) == times_packed(clusters, at)
+
+  if packed.size > 0 {
+    last = packed.size - 1
+    count_together(clusters[..last], packed[..last], at)
+    permutation_count_of(packed[last], clusters[last].members, at)
+  }
 }
 
 // Begins a cluster at each piece, and wherever else the rules call for one.

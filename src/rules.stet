@@ -1,13 +1,13 @@
-// The rules in NOTES.md. `findings.check` claims rules 1 to 5 of what it finds in each channel, and
-// main claims rule 6.
-import ./channel { Shot, has_all_data, is_true_to, records_of }
+// The rules in NOTES.md. `findings.check` claims rules 1 to 5 and 7 of what it finds in each
+// channel, and main claims rule 6.
+import ./channel { Shot, has_all_data, is_placed_in_time, is_true_to, records_of }
 import ./comparisons { is_made_if_wanted, names_the_shared_sets, share_a_set }
 import ./counter { goes_back }
 import ./experiment { Experiment }
 import ./factors { Factor }
 import ./findings { Criteria, Findings }
 import ./service { Event }
-import ./sets { ImageSet, Tolerance, are_comparable, times_placed }
+import ./sets { ImageSet, Tolerance, are_comparable, could_be_one, times_placed }
 import ./span
 import ./tracking { are_apart, tracks_wholly }
 
@@ -121,6 +121,63 @@ pub spec fn has_nothing_to_warn_of(channels: [Findings]) -> Bool {
   }
 }
 
+// Whether two images could share a set by rules 1 and 4. This goes by the events themselves, and
+// not by the periods that were worked out from them.
+spec fn could_share_a_set(a: Shot, b: Shot, found: Findings, study: Experiment) -> Bool {
+  opaque
+  (every event in study.log.events { are_on_one_side(a, b, event) })
+    and are_comparable(a, Shot { ..b, period: a.period }, found.tolerance)
+}
+
+// Rule 7: no two sets could be joined into one.
+pub spec fn no_sets_could_be_one(found: Findings, study: Experiment) -> Bool {
+  every j in 0..found.sets.size, i in 0..j {
+    any a in found.sets[i].shots, b in found.sets[j].shots {
+      not could_share_a_set(a, b, found, study)
+    }
+  }
+}
+
+spec fn is_in_its_period(shot: Shot, study: Experiment) -> Bool {
+  is_placed_in_time(shot, study.log) and shot.taken.start < shot.taken.end
+}
+
+// Two images in different periods have an event between them.
+pub proof fn periods_stand_for_events(found: Findings, study: Experiment) {
+  require every set in found.sets, shot in set.shots { is_in_its_period(shot, study) }
+  require every j in 0..found.sets.size, i in 0..j {
+    not could_be_one(found.sets[i], found.sets[j], found.tolerance)
+  }
+
+  claim no_sets_could_be_one(found, study)
+
+  prove every j in 0..found.sets.size, i in 0..j {
+    any a in found.sets[i].shots, b in found.sets[j].shots {
+      not could_share_a_set(a, b, found, study)
+    }
+  } by {
+    are_kept_apart(found.sets[i], found.sets[j], found, study)
+  }
+}
+
+proof fn are_kept_apart(first: ImageSet, second: ImageSet, found: Findings, study: Experiment) {
+  require every shot in first.shots { is_in_its_period(shot, study) }
+  require every shot in second.shots { is_in_its_period(shot, study) }
+  require not could_be_one(first, second, found.tolerance)
+  claim any a in first.shots, b in second.shots { not could_share_a_set(a, b, found, study) }
+
+  a = first.shots.first_where(a => any b in second.shots {
+    not are_comparable(a, b, found.tolerance)
+  }) else never
+
+  b = second.shots.first_where(b => not are_comparable(a, b, found.tolerance)) else never
+  if a.period != b.period {
+    prove not are_on_one_side(a, b, study.log.events[min(a.period, b.period)])
+  }
+
+  prove not could_share_a_set(a, b, found, study)
+}
+
 // The experiment's log has a lamp change within every drop, and no set spans an event.
 pub proof fn drops_divide_sets(found: Findings, study: Experiment) {
   require no_set_spans_an_event(found, study) and is_true_to_the_records(found, study)
@@ -141,18 +198,25 @@ pub proof fn drops_divide_sets(found: Findings, study: Experiment) {
 }
 
 // Tracking is worked out from the channel's images, and rule 5 speaks of those in its sets.
-pub proof fn sets_stand_for_images(image_sets: [ImageSet], shots: [Shot], tolerance: Tolerance) {
-  require every set in image_sets, shot in set.shots { shots.has(shot) }
+pub proof fn sets_stand_for_images(found: Findings, shots: [Shot]) {
+  require every set in found.sets, shot in set.shots { shots.has(shot) }
   require every shot in shots {
-    any set in image_sets { set.shots.has(shot) }
+    any set in found.sets { set.shots.has(shot) }
   }
 
-  spec placed = image_sets.flat_map(set => set.shots)
-  claim every first: Text, second: Text, factor: Factor {
-    are_apart(placed, first, second, factor, tolerance)
-      == are_apart(shots, first, second, factor, tolerance)
+  require every each in found.comparisons, factor: Factor {
+    tracks_wholly(each.tracked, factor)
+      == (factor.is_in(found.columns)
+        and are_apart(shots, each.first, each.second, factor, found.tolerance))
   }
 
+  claim names_what_parts_the_groups(found)
+
+  placed = found.sets.flat_map(set => set.shots)
   prove every shot in placed { shots.has(shot) }
   prove every shot in shots { placed.has(shot) }
+  prove every each in found.comparisons, factor: Factor {
+    are_apart(placed, each.first, each.second, factor, found.tolerance)
+      == are_apart(shots, each.first, each.second, factor, found.tolerance)
+  }
 }

@@ -1,8 +1,8 @@
 // Divides a channel's images into sets that were taken under comparable conditions.
 import ./allowances { Allowance }
-import ./bands { Band, Region }
+import ./bands { Band, Region, do_meet }
 import ./channel { Shot }
-import ./packing
+import ./packing { fit_together }
 import ./pieces
 import ./scales { Scale, off_scale }
 
@@ -28,14 +28,41 @@ pub spec fn Tolerance.lets_match(self, index: Int, a: Text, b: Text) -> Bool {
   if @scales.get(index) is some(scale) { scale.allowance.lets_match(a, b) } else { a == b }
 }
 
+// Whether the scales were made with this image's values.
+pub spec fn cover(by_position: Map<Int, Scale>, shot: Shot) -> Bool {
+  every index, scale in by_position {
+    shot.settings.get(index) is some(value) and scale.covers(value)
+  }
+}
+
+pub proof fn Tolerance.bands_stand_for_values(self, a: Shot, b: Shot, index: Int) {
+  require cover(@scales, a) and cover(@scales, b)
+  claim if a.settings.get(index) is some(ours) and b.settings.get(index) is some(theirs) {
+    @lets_match(index, ours, theirs)
+      == (@label(index, ours) == @label(index, theirs)
+        and @band(index, ours).overlaps(@band(index, theirs)))
+  }
+}
+
 pub fn Tolerance.age_band(self, shot: Shot) -> Band {
   Band { from: shot.lamp_age.micros(), to: (shot.lamp_age + @lamp_age).micros() }
 }
 
 // Makes the scales for a channel's images, whose settings are called `names`.
 pub fn scales_for(shots: [Shot], names: [Text], allowed: [Allowance]) -> Map<Int, Scale> {
+  claim every shot in shots { cover(result, shot) }
+  claim every index, name in names {
+    result.get(index)?.allowance == allowed.first_where(each => each.column == name)
+  }
+
   var by_position = Map<Int, Scale>()
   for index, name in names {
+    invariant every shot in shots { cover(by_position, shot) }
+    invariant every done, _ in by_position { done < index }
+    invariant every done, own in names[..index] {
+      by_position.get(done)?.allowance == allowed.first_where(each => each.column == own)
+    }
+
     if allowed.first_where(each => each.column == name) is some(allowance) {
       by_position[index] = Scale(shots.map(shot => shot.settings[index]), allowance)
     }
@@ -60,6 +87,7 @@ pub type ImageSet {
 
 fn ImageSet.new(take shots: List<Shot>, tolerance: Tolerance) -> ImageSet {
   proved require shots.size > 0
+  claim is_permutation(result.shots, old shots)
 
   shots.sort_by(shot => shot.lamp_age)
   var counts = Map<Text, Int>()
@@ -108,14 +136,13 @@ pub spec fn times_placed(sets: [ImageSet], image: Text) -> Int {
   sets.sum(set => set.shots.count(shot => shot.image == image))
 }
 
-// What has to match exactly within a set.
-fn exact_conditions(shot: Shot, tolerance: Tolerance) -> (Int, List<Text>, Text) {
-  labels = List.filled_by(shot.settings.size, index => tolerance.label(index, shot.settings[index]))
-  (shot.period, labels, if tolerance.splits_sessions { shot.session } else { "" })
+pub spec fn could_be_one(first: ImageSet, second: ImageSet, tolerance: Tolerance) -> Bool {
+  every a in first.shots, b in second.shots { are_comparable(a, b, tolerance) }
 }
 
 // The sets are in the order in which they were begun.
 pub fn divide(shots: [Shot], tolerance: Tolerance) -> List<ImageSet> {
+  proved require every shot in shots { cover(tolerance.scales, shot) }
   claim every image: Text {
     times_placed(result, image) == shots.count(shot => shot.image == image)
   }
@@ -134,25 +161,248 @@ pub fn divide(shots: [Shot], tolerance: Tolerance) -> List<ImageSet> {
     }
   }
 
+  claim every j in 0..result.size, i in 0..j { not could_be_one(result[i], result[j], tolerance) }
+
   kinds = kinds_of(shots, tolerance)
-  regions = List.filled_by(shots.size, at => region_of(shots[at], kinds[at], tolerance))
+  regions = regions_of(shots, kinds, tolerance)
   clusters = packing.pack(regions, preferred_pieces(shots, kinds, tolerance))
-  var sets = clusters.map(members => ImageSet(members.map(at => shots[at]), tolerance))
+  var sets = sets_at(clusters, shots, tolerance)
+  prove every i, first in sets, j, second in sets {
+    could_be_one(first, second, tolerance) == (i == j)
+  } by {
+    regions_stand_for_images(first, second, clusters[i], clusters[j], shots, regions, tolerance)
+  }
+
+  prove every image: Text {
+    times_placed(sets, image) == shots.count(shot => shot.image == image)
+  } by {
+    counts_add_up(sets, image)
+  }
+
+  prove every shot in shots {
+    any set in sets { set.shots.has(shot) }
+  } by {
+    prove sets.flat_map(set => set.shots).has(shot)
+  }
+
+  prove every set in sets { could_be_one(set, set, tolerance) }
+  spec unsorted = sets
   sets.sort_by(set => set.begun())
+  proof permutation_all_pairs(sets, unsorted, (a, b) => not could_be_one(a, b, tolerance))
   sets
+}
+
+// Whether the set has just the images at these positions.
+spec fn is_set_at(set: ImageSet, members: [Int], shots: [Shot]) -> Bool {
+  (every at in members { shots.get(at) is some(shot) and set.shots.has(shot) })
+    and every shot in set.shots {
+      any at in members { shots.get(at) == shot }
+    }
+}
+
+fn sets_at(clusters: [List<Int>], shots: [Shot], tolerance: Tolerance) -> List<ImageSet> {
+  proved require every members in clusters { members.size > 0 }
+  proved require is_permutation(clusters.flat_map(members => members), range_list(0, shots.size))
+  claim result.size == clusters.size
+    and every index, set in result { is_set_at(set, clusters[index], shots) }
+  claim is_permutation(result.flat_map(set => set.shots), shots)
+
+  sets = clusters.map(members => ImageSet(members.map(at => shots[at]), tolerance))
+  spec all = clusters.flat_map(members => members)
+  prove every index, set in sets {
+    is_permutation(set.shots, clusters[index].map(at => shots[at]))
+  }
+
+  proof hold_the_images_at(sets, clusters, shots)
+  prove every at in all { 0 <= at < shots.size }
+  proof permutation_map(all, range_list(0, shots.size), at => shots[at])
+  prove identical(range_list(0, shots.size).map(at => shots[at]), shots)
+  sets
+}
+
+proof fn hold_the_images_at(sets: [ImageSet], clusters: [List<Int>], shots: [Shot]) {
+  require sets.size == clusters.size
+    and every members in clusters, at in members { 0 <= at < shots.size }
+  require every index, set in sets {
+    is_permutation(set.shots, clusters[index].map(at => shots[at]))
+  }
+
+  claim is_permutation(
+    sets.flat_map(set => set.shots),
+    clusters.flat_map(members => members).map(at => shots[at]),
+  )
+
+  if sets.size > 0 {
+    last = sets.size - 1
+    hold_the_images_at(sets[..last], clusters[..last], shots)
+  }
+}
+
+proof fn counts_add_up(sets: [ImageSet], image: Text) {
+  claim times_placed(sets, image)
+    == sets.flat_map(set => set.shots).count(shot => shot.image == image)
+}
+
+spec fn are_regions_of(regions: [Region], shots: [Shot], tolerance: Tolerance) -> Bool {
+  regions.size == shots.size and every i, a in shots, j, b in shots {
+    do_meet(regions[i], regions[j]) == are_comparable(a, b, tolerance)
+  }
+}
+
+proof fn regions_stand_for_images(
+  first: ImageSet,
+  second: ImageSet,
+  ours: [Int],
+  theirs: [Int],
+  shots: [Shot],
+  regions: [Region],
+  tolerance: Tolerance,
+) {
+  require is_set_at(first, ours, shots) and is_set_at(second, theirs, shots)
+  require are_regions_of(regions, shots, tolerance)
+  claim could_be_one(first, second, tolerance) == fit_together(ours, theirs, regions)
+}
+
+// What has to match exactly within a set.
+data Conditions { period: Int, labels: List<Text>, session: Text }
+
+Conditions is Ordered
+
+spec fn Conditions.are_of(self, shot: Shot, tolerance: Tolerance) -> Bool {
+  @period == shot.period
+    and @session == (if tolerance.splits_sessions { shot.session } else { "" })
+    and @labels.size == shot.settings.size
+    and every index, label in @labels { label == tolerance.label(index, shot.settings[index]) }
+}
+
+fn Conditions.of(shot: Shot, tolerance: Tolerance) -> Conditions {
+  claim result.are_of(shot, tolerance)
+
+  Conditions {
+    period: shot.period,
+    labels: List.filled_by(
+      shot.settings.size,
+      index => tolerance.label(index, shot.settings[index]),
+    ),
+    session: if tolerance.splits_sessions { shot.session } else { "" },
+  }
+}
+
+spec fn are_one_kind(a: Shot, b: Shot, tolerance: Tolerance) -> Bool {
+  a.period == b.period
+    and (not tolerance.splits_sessions or a.session == b.session)
+    and a.settings.size == b.settings.size
+    and every index, value in a.settings {
+      tolerance.label(index, value) == tolerance.label(index, b.settings[index])
+    }
+}
+
+spec fn are_kinds_of(kinds: [Int], shots: [Shot], tolerance: Tolerance) -> Bool {
+  kinds.size == shots.size and every i, a in shots, j, b in shots {
+    (kinds[i] == kinds[j]) == are_one_kind(a, b, tolerance)
+  }
 }
 
 // Numbers each image's exact conditions, in their order.
 fn kinds_of(shots: [Shot], tolerance: Tolerance) -> List<Int> {
-  conditions = shots.map(shot => exact_conditions(shot, tolerance))
-  ordered = Set.of(conditions).keys().sorted()
-  conditions.map(own => ordered.partition_point(each => each < own))
+  claim are_kinds_of(result, shots, tolerance)
+
+  conditions = shots.map(shot => Conditions.of(shot, tolerance))
+  prove every i, a in shots, j, b in shots {
+    (conditions[i] == conditions[j]) == are_one_kind(a, b, tolerance)
+  } by {
+    are_equal_if_one_kind(conditions[i], conditions[j], a, b, tolerance)
+  }
+
+  ranks(conditions)
+}
+
+proof fn are_equal_if_one_kind(
+  ours: Conditions,
+  theirs: Conditions,
+  a: Shot,
+  b: Shot,
+  tolerance: Tolerance,
+) {
+  require ours.are_of(a, tolerance) and theirs.are_of(b, tolerance)
+  claim (ours == theirs) == are_one_kind(a, b, tolerance)
+
+  prove if are_one_kind(a, b, tolerance) { ours.labels == theirs.labels }
+}
+
+fn ranks(all: [Conditions]) -> List<Int> {
+  claim result.size == all.size
+    and every i, a in all, j, b in all { (result[i] == result[j]) == (a == b) }
+
+  ordered = Set.of(all).keys().sorted()
+  var positions = Map<Conditions, Int>()
+  for index, each in ordered {
+    invariant every key, at in positions { ordered.get(at) == key }
+
+    positions[each] = index
+  }
+
+  all.map(each => positions[each])
+}
+
+// The axes are the kind, the lamp age and then each setting that may vary.
+spec fn is_region_of(region: [Band], shot: Shot, kind: Int, tolerance: Tolerance) -> Bool {
+  varying = tolerance.scales.keys()
+  region.size == 2 + varying.size
+    and region[0] == Band.at(kind)
+    and region[1] == tolerance.age_band(shot)
+    and every at, index in varying {
+      shot.settings.get(index) is some(value) and region[2 + at] == tolerance.band(index, value)
+    }
+}
+
+fn region_of(shot: Shot, kind: Int, tolerance: Tolerance) -> Region {
+  claim is_region_of(result, shot, kind, tolerance)
+
+  varying = tolerance.scales.keys().map(index => tolerance.band(index, shot.settings[index]))
+  [Band.at(kind), tolerance.age_band(shot)] + varying
 }
 
 // Two images' regions meet exactly when they're comparable.
-fn region_of(shot: Shot, kind: Int, tolerance: Tolerance) -> Region {
-  varying = tolerance.scales.keys().map(index => tolerance.band(index, shot.settings[index]))
-  [Band.at(kind), tolerance.age_band(shot)] + varying
+fn regions_of(shots: [Shot], kinds: [Int], tolerance: Tolerance) -> List<Region> {
+  proved require are_kinds_of(kinds, shots, tolerance)
+  proved require every shot in shots { cover(tolerance.scales, shot) }
+  claim are_regions_of(result, shots, tolerance)
+
+  regions = List.filled_by(shots.size, at => region_of(shots[at], kinds[at], tolerance))
+  prove every i, a in shots, j, b in shots {
+    do_meet(regions[i], regions[j]) == are_comparable(a, b, tolerance)
+  } by {
+    meet_if_comparable(a, b, regions[i], regions[j], kinds[i], kinds[j], tolerance)
+  }
+
+  regions
+}
+
+proof fn meet_if_comparable(
+  a: Shot,
+  b: Shot,
+  ours: [Band],
+  theirs: [Band],
+  our_kind: Int,
+  their_kind: Int,
+  tolerance: Tolerance,
+) {
+  require cover(tolerance.scales, a) and cover(tolerance.scales, b)
+  require is_region_of(ours, a, our_kind, tolerance)
+    and is_region_of(theirs, b, their_kind, tolerance)
+  require (our_kind == their_kind) == are_one_kind(a, b, tolerance)
+  claim do_meet(ours, theirs) == are_comparable(a, b, tolerance)
+
+  prove every index, value in a.settings {
+    if b.settings.get(index) is some(other) {
+      tolerance.lets_match(index, value, other)
+        == (tolerance.label(index, value) == tolerance.label(index, other)
+          and tolerance.band(index, value).overlaps(tolerance.band(index, other)))
+    }
+  } by {
+    tolerance.bands_stand_for_values(a, b, index)
+  }
 }
 
 // Cuts by each setting that may vary, and then by lamp age. The settings are taken by name, since

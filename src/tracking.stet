@@ -2,7 +2,7 @@
 import ./bands { Band }
 import ./channel { Shot }
 import ./factors { Factor }
-import ./sets { Tolerance }
+import ./sets { Tolerance, cover }
 
 pub type Extent = wholly | partly
 pub data Tracked { factor: Factor, extent: Extent }
@@ -105,6 +105,7 @@ pub spec fn Tracker.parts(self, first: Text, second: Text, factor: Factor) -> Bo
 }
 
 pub fn Tracker.new(shots: [Shot], all_factors: [Factor], tolerance: Tolerance) -> Tracker {
+  proved require every shot in shots { cover(tolerance.scales, shot) }
   claim every first: Text, second: Text, factor: Factor {
     result.parts(first, second, factor)
       == (all_factors.has(factor) and are_apart(shots, first, second, factor, tolerance))
@@ -166,9 +167,18 @@ proof fn levels_stand_for_images(
   factor: Factor,
   tolerance: Tolerance,
 ) {
+  require every shot in shots { cover(tolerance.scales, shot) }
   require ours.size > 0 and are_levels_of(ours, shots, first, factor, tolerance)
   require theirs.size > 0 and are_levels_of(theirs, shots, second, factor, tolerance)
   claim have_no_match(ours, theirs) == are_apart(shots, first, second, factor, tolerance)
+
+  prove every a in shots, b in shots, x in ours, y in theirs {
+    if is_level_of(x, factor, a, tolerance) and is_level_of(y, factor, b, tolerance) {
+      x.matches(y) == have_in_common(a, b, factor, tolerance)
+    }
+  } by {
+    if factor is :setting(index) { tolerance.bands_stand_for_values(a, b, index) }
+  }
 }
 
 // A group that has no usable image has no levels, and nothing tracks it.
