@@ -42,27 +42,50 @@ no time zone. They can be in a `date` column, a `time` column, or split between 
 |-|-|
 | `--control GROUP` | Compare each group with this one only. |
 | `--ignore COLUMN` | Leave out a column that doesn't affect brightness, such as the stage position. |
+| `--tolerance COLUMN=AMOUNT` | Let a measured setting vary within a set, as in `power_mw=0.2` or `exposure_ms=1%`. Give it once for each such setting. |
 | `--lamp-hours N` | How far `lamp_hours` may vary within a set (50). |
 | `--lamp-days N` | How many days a set may span, where `lamp_hours` isn't recorded (30). |
 | `--split-sessions` | Never put two sessions in one set. |
 | `--csv` | List each image's set as CSV, in place of the report, to join to your measurements. |
 
+## Settings that are measured
+A power of 5 mW may be recorded as 4.97, 5.03 and 5.01. With `--tolerance power_mw=0.2`, two numbers
+in that column match if they differ by 0.2 or less, in every channel. The amount is a plain decimal,
+or a percentage up to 100% of the number that's nearer to zero. Nothing is rounded, so 1.0 and 1.1
+match at 0.1.
+
+Only plain decimals are numbers, such as `5`, `-20.1` or `4,97`. Any other value matches only itself:
+`off`, `5 mW`, `5e-2`, and also `4,970`, whose comma might separate thousands. The report gives such
+a setting's values as `4.97 to 5.03, off`.
+
+Every two images in a set have to match, so values that drift too far are cut into several sets. The
+closest values are joined first, and the lower pair on a tie, which puts the cuts in wide gaps. Where
+more than one thing drifts, the rule is:
+1. Cut by each setting that has a tolerance, in the order of their names, and then by lamp age. Each
+   cut is made within the pieces that the last one left.
+2. Take the pieces in that order, from the lowest values up. Each joins the first set in which it
+   matches every image, or else begins a set.
+
 ## What the report means
-- Images in one **set** have the same settings, no service event between them, and a lamp age within
+- Images in one **set** have matching settings, no service event between them, and a lamp age within
   the limit. Every entry in the log is a service event, unless its `event` is `note` or begins with
   `note:`. So is a lamp counter that goes back.
+- **A lamp change that isn't logged can go unseen,** since a counter is only followed within each
+  channel. GFP at 30 hours, then DAPI at 2, then GFP at 40 shows no change, and the two GFP images
+  share a set. So log every lamp change.
 - An image **lacks data** if it has no group, no record in the channel, or no value for something
   that's recorded for your other images there. It also does if it could be on either side of a
   service event, so give the time of an event that was on a day when you took images, and log any
   lamp change that the report says is missing.
 - A **stray** image is in a set that holds no other group, and isn't its own group's main set.
 - A setting, session or lamp age **tracks the treatment** if two groups have no value of it in
-  common, and **partly** does if at most half of each group can be matched in the other.
+  common, and **partly** does if at most half of each group can be matched in the other. Values that
+  match count as in common.
 - A comparison has **no fair basis** if no set contains both groups.
 
 ## What's proved, and what's tested
-These are proved of what the command finds, for any records, groups and log once they've been read.
-src/rules.stet states them.
+These are proved of what the command finds, for any records, groups, log and tolerances once they've
+been read. src/rules.stet states them.
 - Images on opposite sides of a lamp change or other service event in the log never share a set, and
   an image that could be on either side is in none.
 - Two images never share a set if the later one has the lower `lamp_hours`. Nor does any set reach
@@ -74,28 +97,36 @@ src/rules.stet states them.
   disagree, or the channel has no settings.
 - Every pair of groups is compared (with `--control`, every pair that includes it), and is flagged
   exactly when no set contains both. The sets named for it are just those that contain both.
-- Images in one set have the same settings, and lamp ages within the limit that you asked for. Each
-  image's group, time, settings, session and lamp age are the ones in your files. A session or lamp
-  age that the records don't give is worked out from the times, as NOTES.md says.
+- No two images in a set differ in a setting by more than its tolerance, or at all if it has none or
+  a value isn't a number. Their lamp ages are within the limit that you asked for. Each image's
+  group, time, settings, session and lamp age are the ones in your files. A session or lamp age that
+  the records don't give is worked out from the times, as NOTES.md says.
+- No two sets of a channel could be one. Some image of each would differ by more than that, or have
+  a service event between them, or be from two sessions under `--split-sessions`.
 - In each comparison, each setting, the session and the lamp age is found to track the treatment
-  (and not just partly) exactly when both groups have images in sets, and those have no value of it
-  in common.
+  (and not just partly) exactly when both groups have images in sets, and no value of one group's
+  matches any of the other's.
 - Once its options are accepted, the command only exits with 0 after a check that found nothing to
   be flagged, stray, lacking data or tracking the treatment.
 
-The proofs stop at what the check is given and what it finds, and don't rule out a crash. The rest
-is only tested:
-- Reading the files, their times and their lamp hours, telling notes and lamp changes by their
-  wording, and writing the report and the CSV, with their names for sessions and reasons for lacking
-  data.
+The proofs stop at what the check is given and what it finds, and don't rule out a crash. They
+rely on a setting's numbers having been sorted, which is checked on every run. The rest is only
+tested:
+- Reading the files, their times, numbers and lamp hours, and each tolerance's column and amount.
+- Telling notes and lamp changes by their wording.
+- Writing the report and the CSV, with their ranges of values, what two sets are said to differ in,
+  the names for sessions and the reasons for lacking data.
 - Just where a lamp change that nobody logged is put, and so which images lack data because of it.
   That's tested in every channel, on histories in which the time of the change is known. It's proved
   that each drop in a counter has a change, and that none is added if no counter drops.
-- That sets aren't split without need.
+- Where a drift is cut, and that this doesn't depend on the groups or on the order of the rows.
 - Finding strays, the groups that the sets connect, and what partly tracks the treatment.
 
 The whole command is compared with a slow model on generated experiments, which have times of day,
-counters, sessions, notes and options. That covers the sets, strays, verdicts, tracking and exit
-code.
+counters, sessions, notes, tolerances and other options. That covers the sets, strays, verdicts,
+tracking and exit code.
 
-100,000 images in three channels, with four groups, take about 4 seconds and 1 GB of memory.
+100,000 images in three channels, with four groups, take about 4 seconds and 1 GB of memory. With three
+noisy settings and tolerances so tight that each image is a set of its own, they take about 10
+seconds. Each further setting that's cut adds to that: one channel with 8 took up to 7 seconds, and
+with 16 up to 30.
