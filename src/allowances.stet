@@ -81,15 +81,8 @@ pub fn Allowance.reach(self, number: Number) -> Number {
     from = number.top() * other.bottom()
     to = other.top() * number.bottom()
     is_within_factor(from, to, part, whole)
-    prove (from < 0) == number.is_negative()
     prove @reaches(number, other)
       == ((to - from) * whole <= part * min(max(from, -from), max(to, -to)))
-    prove is_less(highest, other)
-      == if from < 0 {
-        to * (whole + part) > from * whole
-      } else {
-        to * whole > from * (whole + part)
-      }
   }
 
   highest

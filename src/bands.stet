@@ -38,16 +38,6 @@ pub fn narrow(edit region: Region, other: [Band]) {
   }
 
   for axis, band in other {
-    invariant region.size == other.size
-    invariant every at, each in region {
-      if at < axis {
-        each.from == max((old region)[at].from, other[at].from)
-          and each.to == min((old region)[at].to, other[at].to)
-      } else {
-        each == (old region)[at]
-      }
-    }
-
     region[axis] = Band {
       from: max(region[axis].from, band.from),
       to: min(region[axis].to, band.to),

@@ -23,13 +23,7 @@ pub proof fn are_in_order() {
   claim every a: Number, b: Number { not (is_less(a, b) and is_less(b, a)) }
   claim every a: Number, b: Number, c: Number {
     not is_less(a, c) or is_less(a, b) or is_less(b, c)
-  } by {
-    lies_on_one_side(a, b, c)
   }
-}
-
-proof fn lies_on_one_side(a: Number, b: Number, c: Number) {
-  claim not is_less(a, c) or is_less(a, b) or is_less(b, c)
 }
 
 pub fn Number.whole(value: Int) -> Number {

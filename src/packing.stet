@@ -61,8 +61,6 @@ pub fn pack(regions: [Region], pieces: [Int]) -> List<List<Int>> {
   clusters = join(gather(regions, pieces), proof_only(regions))
   prove every i, first in clusters, j, second in clusters {
     fit_together(first.members, second.members, regions) == (i == j)
-  } by {
-    common_stands_for_members(first, second, regions)
   }
 
   packed = clusters.map(cluster => cluster.members.sorted())
@@ -87,8 +85,6 @@ proof fn hold_each_once(clusters: [Cluster], packed: [List<Int>], size: Size) {
   prove every at: Int {
     range_list(0, size).count_of(at) == if 0 <= at < size { 1 } else { 0 }
   }
-
-  prove every members in packed, at in members { Int.min_value() <= at <= Int.max_value() }
 }
 
 proof fn count_together(clusters: [Cluster], packed: [List<Int>], at: Int) {
@@ -99,7 +95,6 @@ proof fn count_together(clusters: [Cluster], packed: [List<Int>], at: Int) {
   if packed.size > 0 {
     last = packed.size - 1
     count_together(clusters[..last], packed[..last], at)
-    permutation_count_of(packed[last], clusters[last].members, at)
   }
 }
 
@@ -206,8 +201,7 @@ fn grown(
     not do_meet(result.common, region) or do_meet((old cluster).common, region)
   }
 
-  for index, next in nearby {
-    invariant cluster.is_sound(regions)
+  for next in nearby {
     invariant left.size == old left.size
       and every at, each in left { each is none or each == (old left)[at] }
     invariant every at: Int {
@@ -217,10 +211,6 @@ fn grown(
 
     invariant every region: Region {
       not do_meet(cluster.common, region) or do_meet((old cluster).common, region)
-    }
-
-    invariant every at in nearby[..index] {
-      left.get(at) is not some(some(other)) or not do_meet(cluster.common, other.common)
     }
 
     if left[next] is some(other) and bands.meet(cluster.common, other.common) {

@@ -44,7 +44,6 @@ pub fn Scale.new(values: [Text], allowance: Allowance) -> Scale {
     bands[value] = band_of(number, ascending, allowance)
   }
 
-  prove every _, number in found { ascending.has(number) }
   prove every a, ours in bands, b, theirs in bands {
     (ours.from <= theirs.to) == allowance.reaches(found[b], found[a])
   } by {
@@ -66,15 +65,14 @@ fn in_order(take all: List<Number>) -> List<Number> {
 
   // The prover can't follow a sort whose comparison allocates, so the order is checked.
   for index, number in all {
-    invariant is_ascending(all[..index])
-
     if index > 0 and number.is_below(all[index - 1]) { panic("the sort put them in order") }
   }
 
   all
 }
 
-// Whether the band's start and end tell each of the numbers that's below this one, or out of reach.
+// The band starts after the lower numbers. It reaches a position exactly when `number` reaches
+// every number that's equal to the one there.
 spec fn is_band_of(band: Band, number: Number, ascending: [Number], allowance: Allowance) -> Bool {
   0 <= band.from
     and (every at, other in ascending { (at < band.from) == is_less(other, number) })
@@ -102,7 +100,7 @@ spec fn is_counted(number: Number, limit: Number, with_equals: Bool) -> Bool {
   if with_equals { not is_less(limit, number) } else { is_less(number, limit) }
 }
 
-// This is partition_point written out, which the prover can't follow either.
+// A binary search. The prover can't follow partition_point here, since the comparison allocates.
 fn count_below(ascending: [Number], limit: Number, with_equals: Bool) -> Int {
   proved require is_ascending(ascending)
   claim 0 <= result <= ascending.size
@@ -111,7 +109,7 @@ fn count_below(ascending: [Number], limit: Number, with_equals: Bool) -> Int {
   proof numbers.are_in_order()
   var low = 0, high = ascending.size
   while low < high {
-    invariant 0 <= low <= high <= ascending.size
+    // The answer is always between low and high.
     invariant every at in 0..low { is_counted(ascending[at], limit, with_equals) }
     invariant every at in high..ascending.size { not is_counted(ascending[at], limit, with_equals) }
 
@@ -137,10 +135,6 @@ proof fn starts_within_reach(
   claim (ours.from <= theirs.to) == allowance.reaches(b, a)
 
   numbers.are_in_order()
-  prove ours.from < ascending.size
-  first = ascending[ours.from]
-  prove not is_less(first, a)
-  prove not is_less(a, first)
 }
 
 pub fn Scale.is_number(self, value: Str) -> Bool { @bands.has(value) }

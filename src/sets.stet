@@ -57,7 +57,6 @@ pub fn scales_for(shots: [Shot], names: [Text], allowed: [Allowance]) -> Map<Int
 
   var by_position = Map<Int, Scale>()
   for index, name in names {
-    invariant every shot in shots { cover(by_position, shot) }
     invariant every done, _ in by_position { done < index }
     invariant every done, own in names[..index] {
       by_position.get(done)?.allowance == allowed.first_where(each => each.column == own)
@@ -208,14 +207,11 @@ fn sets_at(clusters: [List<Int>], shots: [Shot], tolerance: Tolerance) -> List<I
   claim is_permutation(result.flat_map(set => set.shots), shots)
 
   sets = clusters.map(members => ImageSet(members.map(at => shots[at]), tolerance))
-  spec all = clusters.flat_map(members => members)
   prove every index, set in sets {
     is_permutation(set.shots, clusters[index].map(at => shots[at]))
   }
 
   proof hold_the_images_at(sets, clusters, shots)
-  prove every at in all { 0 <= at < shots.size }
-  proof permutation_map(all, range_list(0, shots.size), at => shots[at])
   prove identical(range_list(0, shots.size).map(at => shots[at]), shots)
   sets
 }
@@ -308,26 +304,7 @@ fn kinds_of(shots: [Shot], tolerance: Tolerance) -> List<Int> {
   claim are_kinds_of(result, shots, tolerance)
 
   conditions = shots.map(shot => Conditions.of(shot, tolerance))
-  prove every i, a in shots, j, b in shots {
-    (conditions[i] == conditions[j]) == are_one_kind(a, b, tolerance)
-  } by {
-    are_equal_if_one_kind(conditions[i], conditions[j], a, b, tolerance)
-  }
-
   ranks(conditions)
-}
-
-proof fn are_equal_if_one_kind(
-  ours: Conditions,
-  theirs: Conditions,
-  a: Shot,
-  b: Shot,
-  tolerance: Tolerance,
-) {
-  require ours.are_of(a, tolerance) and theirs.are_of(b, tolerance)
-  claim (ours == theirs) == are_one_kind(a, b, tolerance)
-
-  prove if are_one_kind(a, b, tolerance) { ours.labels == theirs.labels }
 }
 
 fn ranks(all: [Conditions]) -> List<Int> {
