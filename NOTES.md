@@ -1,17 +1,16 @@
 # Notes
 
 ## Open questions about the spec
-- **Is 4,970 a number?** Not as the ticket has it. A decimal comma is read as in `lamp_hours`, where
-  one before exactly three digits might separate thousands. So in an export with commas and three
-  places, a tolerance does nothing: even 0,125 matches only itself.
-- **Is +5 a plain decimal?** It's taken not to be, so it matches only itself. 05, .5 and 5. are.
-- **May a tolerance's amount have a decimal comma?** `power_mw=0,2` is refused.
+- **Does a left-out image's lamp counter still count?** It's taken to, since rule 1 needs it: someone
+  else's reading may be all that shows a lamp change between two of mine. So `--only-mine` can warn
+  where deleting those rows by hand wouldn't.
 
 ## Rules that must always hold
 1. Images taken on opposite sides of a lamp change never share a set. If I can't tell which side an
    image is on, it's in no set. Two images never share a set if the later one has the lower counter.
-2. Each of my images is in exactly one set per color channel, or is listed as lacking data. One that
-   has all its data is never listed.
+2. Each image that my groups file names is in exactly one set per color channel, or is listed as
+   lacking data. So is every other image in the records, without `--only-mine`. One that has all its
+   data is never listed.
 3. A comparison is flagged whenever no set contains both groups, and only then.
 4. Every two images in a set match in each setting, and have lamp ages within the limit. They never
    differ in a setting by more than its tolerance, or at all if it has none. A value that's missing
@@ -20,6 +19,8 @@
    when both groups have images in sets, and no value of one matches any of the other.
 6. The checker never exits with 0 when it has something to warn me about.
 7. No two sets of a channel could be joined into one that keeps all these rules.
+8. With `--only-mine`, no image is listed that my groups file doesn't name, and the number left out
+   is exact.
 
 ## Other rules
 - Names of images, groups and channels match exactly, so `Aa` and `aa` are two groups. Headings
@@ -28,16 +29,20 @@
   200.
 - With a tolerance, two plain decimals match if they differ by that amount or less, worked out
   exactly. A percentage is of the one that's nearer to zero. Any other value matches only itself.
+  05, .5 and 5. are plain decimals, but +5 isn't.
 - A point is always a decimal mark, so 1.200 lamp hours is 1.2. A comma is one only in `lamp_hours`
   and in a setting that has a tolerance, and not before exactly three digits. In another setting,
-  1,50 doesn't match 1,5.
+  1,50 doesn't match 1,5. A tolerance's amount can't have one.
 - In the records, a blank, `?`, `NA`, `N/A`, `#N/A`, `NaN`, `null` or `unknown` is a missing value,
   in any column and in capitals or not, so a channel can't be called `Na`. `none` is a real value.
   Among the groups only a blank is missing, since NA can be a treatment.
 - A setting that none of the groups' images has in a channel isn't compared there, and the report
   says so. If that leaves no setting, every image lacks data in that channel.
 - The channels are those in which an image that has a group was taken. Other images are listed as
-  lacking a group, and only their lamp counter is used.
+  lacking a group, unless `--only-mine` leaves them out, and only their lamp counter is used.
+- An image that's left out counts once, however many records, channels or files it's in, and even if
+  it's only in a channel that I never used. Its rows are still read, so a mistake that stops the
+  check does so there too, and a column that only they fill is still named as not compared.
 - A record that's repeated counts once. If two for one image and channel differ, it lacks data,
   even if they're within a tolerance.
 - An image whose time or lamp hours can't be read lacks data. These stop the check instead: a log
