@@ -48,8 +48,8 @@
 - An image whose time or lamp hours can't be read lacks data. These stop the check instead: a log
   entry that can't be dated, a missing image, channel or event, values under no heading, an image in
   two groups, fewer than two groups, and groups none of whose images has a record.
-- An option that's given twice stops the check, apart from `--ignore` and `--tolerance`. So there's
-  only one log.
+- An option that's given twice stops the check, apart from `--ignore`, `--tolerance` and those that
+  take no value. So there's only one log.
 - A tolerance stops the check if its amount is bad or absent, or if its column isn't a setting in
   the records, is also ignored or already has one. The message names the column.
 - A counter that can't be read or dated shows no lamp change, and nor does one that's `--ignore`d.

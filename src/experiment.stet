@@ -10,9 +10,10 @@ import ./span { Span }
 const longest_pause = 4h
 
 pub type Experiment {
-  pub readonly images: Set<Text>,    // all that the groups or the records name
-  pub readonly channels: Set<Text>,  // all in which an image that has a group was taken
-  pub readonly records: List<Record>,
+  pub readonly images: Set<Text>,      // all that the groups or the records name, unless left out
+  pub readonly left_out: Set<Text>,    // other people's images, if they aren't to be listed
+  pub readonly channels: Set<Text>,    // all in which an image that has a group was taken
+  pub readonly records: List<Record>,  // everybody's, since any counter can show a lamp change
   pub readonly setting_columns: List<Text>,
   pub readonly assignments: Assignments,
   pub readonly log: ServiceLog,  // with the unlogged changes added
@@ -61,13 +62,14 @@ pub fn Experiment.new(
   take setting_columns: List<Text>,
   take assignments: Assignments,
   log: ServiceLog,
+  only_mine: Bool,
 ) -> Experiment {
   claim if succeeds {
     identical(result.records, old all_records) and identical(result.assignments, old assignments)
   }
 
   claim if succeeds {
-    every record in old all_records { result.images.has(record.image) }
+    only_mine or every record in old all_records { result.images.has(record.image) }
   }
 
   claim if succeeds {
@@ -94,9 +96,15 @@ pub fn Experiment.new(
       or any earlier in old all_records, later in old all_records { goes_back(earlier, later) }
   }
 
-  var images = Set.of(assignments.by_image.keys()), channels = Set<Text>(), times = List<Moment>()
+  var images = Set.of(assignments.by_image.keys()), left_out = Set<Text>()
+  var channels = Set<Text>(), times = List<Moment>()
   for index, record in all_records {
     invariant times == image_times(all_records[..index], assignments)
+
+    if only_mine and not assignments.by_image.has(record.image) {
+      left_out.add(record.image)
+      continue
+    }
 
     images.add(record.image)
     if assignments.group_of(record.image) is none { continue }
@@ -114,6 +122,7 @@ pub fn Experiment.new(
   unlogged = counter.unlogged_changes(all_records, log)
   Experiment {
     images,
+    left_out,
     channels,
     records: all_records,
     setting_columns,

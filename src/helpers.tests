@@ -22,6 +22,7 @@ pub fn experiment_of(table_text: Str, events: Str = "") -> Experiment {
     records.setting_columns([source], []),
     groups.read(source),
     log,
+    only_mine: false,
   )
 }
 

@@ -33,6 +33,7 @@ data Options {
   lamp_hours: AgeLimit = 50,  // how far lamp_hours may vary within a set
   lamp_days: AgeLimit = 30,  // how many days a set may span, if lamp_hours isn't recorded
   split_sessions: Bool,  // never put two sessions in one set
+  only_mine: Bool,  // leave out the images that the groups file doesn't name
   csv: Bool,  // list each image's set as CSV, in place of the report
 }
 
@@ -62,6 +63,7 @@ fn read_experiment(options: Options) -> Experiment {
     records.setting_columns(sheets, options.ignore),
     assignments,
     service.read(read_sheet(options.log)),
+    options.only_mine,
   )
 }
 

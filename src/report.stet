@@ -47,6 +47,10 @@ pub fn write(study: Experiment, channels: [Findings]) -> Text {
 
   page.heading(0, "Summary")
   for found in channels { page.line(1, "{found.channel}: {summary(found)}") }
+  if study.left_out.size > 0 {
+    page.line(1, "Left out: {images(study.left_out.size)} that the groups file doesn't name")
+  }
+
   page.text
 }
 
