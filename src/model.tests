@@ -208,6 +208,11 @@ fn listed(listing: Str, image: Int, channel: Str) -> List<Text> {
   rows[0].split(',').map(cell => "{cell}")
 }
 
+// The images that aren't in the groups file, but are to be listed all the same.
+fn listed_foreign(plan: Plan) -> List<Int> {
+  if plan.only_mine { [] } else { plan.foreign_images() }
+}
+
 // Checks a channel's rows in the listing, and returns its sets in the order of their numbers.
 fn checked_sets(plan: Plan, channel: Str, listing: Str) -> List<List<Placed>> {
   events = logged_events(plan) + unlogged_events(plan)
@@ -337,6 +342,11 @@ fn paragraphs(report: Str, channel: Str) -> List<Text> {
 fn check_channel(plan: Plan, channel: Str, listing: Str, report: Str) -> Bool {
   sets = checked_sets(plan, channel, listing)
   var warns = sets.sum(set => set.size) < plan.images().size
+  for image in listed_foreign(plan) {
+    expect listed(listing, image, channel)[2..] == ["", "", "not assigned to a group"]
+    warns = true
+  }
+
   for index, set in sets {
     problem = if is_stray(sets, index) { "stray" } else { "" }
     expect set.all(each => listed(listing, each.image, channel)[4] == problem)
@@ -362,12 +372,27 @@ fn check_channel(plan: Plan, channel: Str, listing: Str, report: Str) -> Bool {
   warns
 }
 
+fn check_left_out(plan: Plan, report: Str) {
+  left_out = if plan.only_mine { plan.foreign_images() } else { List<Int>() }
+  words = report.replace(",", " ").words().map(word => "{word}")
+  expect not left_out.any(image => words.has("i{image}"))
+
+  if left_out.is_empty() {
+    expect not report.contains("Left out")
+  } else {
+    counted = if left_out.size == 1 { "1 image" } else { "{left_out.size} images" }
+    expect report.ends_with("\n  Left out: {counted} that the groups file doesn't name\n")
+  }
+}
+
 fn check_against_model(plan: Plan) {
   files = plan.files()
   scenarios.run(command.main, autostart: false, files: files.map(x => (x.0[..], x.1.bytes)), () => {
     listing = run_command("{plan.arguments()} --csv")
     report = run_command(plan.arguments())
-    expect listing.stdout.lines().size == 1 + plan.channels().size * plan.images().size
+    image_count = plan.images().size + listed_foreign(plan).size
+    expect listing.stdout.lines().size == 1 + plan.channels().size * image_count
+    check_left_out(plan, report.stdout)
     expect report.stdout.count("The lamp's counter went back") == unlogged_events(plan).size
 
     warns = plan.channels().map(name => check_channel(plan, name, listing.stdout, report.stdout))

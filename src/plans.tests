@@ -27,6 +27,10 @@ type Images = List<Image> where it.size <= 10
 type Flaw = no_group | no_record | no_time | no_gain | no_session | no_hours | repeated | disputed
 type Flaws = List<(u8, Flaw)> where it.size <= 2
 
+// Images that the groups file doesn't name. One number may be drawn for several records.
+type Foreign = List<(Few, Color, Exposure)> where it.size <= 3
+type Color = red | green | blue
+
 pub table Wording | text: Str        | divides: Bool | is_lamp: Bool {
   lamp            | "Replaced bulb"  | true          | true
   lamp_note       | "note: new lamp" | true          | true
@@ -43,6 +47,7 @@ pub data Plan {
   second: Image,
   others: Images,
   flaws: Flaws,
+  foreign: Foreign,
   log: Entries,
   counter: Counter,
   has_green: Bool,
@@ -50,6 +55,7 @@ pub data Plan {
   is_gain_steady: Bool,
   ignores_zoom: Bool,
   splits_sessions: Bool,
+  only_mine: Bool,
   control: Either?,
   lamp_hours: Few,
   lamp_days: Few,
@@ -76,13 +82,20 @@ pub fn Plan.images(self) -> List<Image> {
   [Image { ..@first, group: 0 }, Image { ..@second, group: 1 }] + @others
 }
 
+// Other people's images are numbered after the named ones.
+pub fn Plan.foreign_images(self) -> List<Int> {
+  Set.of(@foreign.map(each => @images().size + each.0)).keys()
+}
+
 // Has groups 0 and 1 take the same images, and may then add one more.
 pub fn Plan.balanced(self, has_extra: Bool) -> Plan {
   twins = @others.first_items(2)
     .flat_map(each => { [Image { ..each, group: 0 }, Image { ..each, group: 1 }] })
 
   others = if has_extra { twins + [@second] } else { twins }
-  Plan { ..self, second: @first, others, flaws: if has_extra { [] } else { @flaws } }
+  flaws: Flaws = if has_extra { [] } else { @flaws }
+  foreign: Foreign = if @only_mine { @foreign } else { [] }
+  Plan { ..self, second: @first, others, flaws, foreign }
 }
 
 // Makes all the images alike, apart from their measured settings and their counters.
@@ -93,6 +106,7 @@ pub fn Plan.drifting(self, power_tolerance: Few, heat_tolerance: Few) -> Plan {
   plan.splits_sessions = false
   plan.second.red.when = @first.red.when
   for edit image in plan.others { image.red.when = @first.red.when }
+  for edit record in plan.foreign { record.2.when = @first.red.when }
   plan
 }
 
@@ -102,7 +116,9 @@ fn Plan.has(self, image: Int, flaw: Flaw) -> Bool {
 }
 
 pub fn Plan.group(self, image: Int) -> Int? {
-  if @has(image, :no_group) { none } else { Int(@images()[image].group) }
+  images = @images()
+  named = try images.get(image)
+  if @has(image, :no_group) { none } else { Int(named.group) }
 }
 
 pub fn Plan.channels(self) -> List<Text> {
@@ -124,6 +140,10 @@ pub fn Plan.rows(self) -> List<Row> {
     rows.push(red)
     if @has(index, :repeated) { rows.push(red) }
     if @has(index, :disputed) { rows.push(Row { ..red, gain: 7 }) }
+  }
+
+  for (number, color, taken) in @foreign {
+    rows.push(@row(@images().size + number, color.name, taken))
   }
 
   rows
@@ -173,6 +193,7 @@ pub fn Plan.arguments(self) -> Text {
   var line = "records --groups groups --log log --lamp-hours {@lamp_hours} --lamp-days {@lamp_days}"
   if @ignores_zoom { line.add(" --ignore zoom") }
   if @splits_sessions { line.add(" --split-sessions") }
+  if @only_mine { line.add(" --only-mine") }
   if @control is some(group) { line.add(" --control g{group}") }
   if @power_tolerance is some(amount) { line.add(" --tolerance power={amount}") }
   if @heat_tolerance is some(amount) { line.add(" --tolerance heat={amount}") }
