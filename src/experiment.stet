@@ -27,6 +27,17 @@ pub type Experiment {
   }
   claim are_session_starts(@session_starts, image_times(@records, @assignments))
 
+// The images to list are those that the groups file names, even with a blank group. Each other
+// image in the records is left out under `only_mine`, and is otherwise listed too.
+pub spec fn has_the_images_asked_for(study: Experiment, only_mine: Bool) -> Bool {
+  every image: Text {
+    is_mine = study.assignments.by_image.has(image)
+    is_other = not is_mine and any record in study.records { record.image == image }
+    study.images.has(image) == (is_mine or (is_other and not only_mine))
+      and study.left_out.has(image) == (is_other and only_mine)
+  }
+}
+
 // When each of the groups' images was taken, in any channel.
 pub spec fn image_times(all_records: [Record], assignments: Assignments) -> [Moment] {
   all_records.filter_map(record => {
@@ -68,18 +79,11 @@ pub fn Experiment.new(
     identical(result.records, old all_records) and identical(result.assignments, old assignments)
   }
 
-  claim if succeeds {
-    only_mine or every record in old all_records { result.images.has(record.image) }
-  }
-
+  claim if succeeds { has_the_images_asked_for(result, only_mine) }
   claim if succeeds {
     every record in old all_records {
       (old assignments).group_of(record.image) is none or result.channels.has(record.channel)
     }
-  }
-
-  claim if succeeds {
-    every image, _ in (old assignments).by_image { result.images.has(image) }
   }
 
   claim if succeeds {

@@ -41,6 +41,7 @@ pub fn check(study: Experiment, criteria: Criteria) -> List<Findings> {
   claim every found in result { rules.no_counter_goes_back_in_a_set(found) }
   claim every found in result { rules.no_set_spans_a_drop(found, study) }
   claim every found in result { rules.has_each_image_once(found, study) }
+  claim every found in result { rules.has_no_other_image(found, study) }
   claim every found in result { rules.lists_only_the_lacking(found, study) }
   claim every found in result {
     rules.makes_each_comparison(found, study.assignments.names, criteria.control)
@@ -63,6 +64,7 @@ fn check_channel(study: Experiment, name: Str, criteria: Criteria) -> Findings {
   claim rules.no_counter_goes_back_in_a_set(result)
   claim rules.no_set_spans_a_drop(result, study)
   claim rules.has_each_image_once(result, study)
+  claim rules.has_no_other_image(result, study)
   claim rules.lists_only_the_lacking(result, study)
   claim rules.makes_each_comparison(result, study.assignments.names, criteria.control)
   claim rules.flags_unfair_comparisons(result)

@@ -52,6 +52,10 @@ fn read_sheet(file: cli.File) -> Sheet {
 }
 
 fn read_experiment(options: Options) -> Experiment {
+  claim if succeeds {
+    experiment.has_the_images_asked_for(result, options.only_mine)
+  }
+
   assignments = groups.read(read_sheet(options.groups))
   if options.control is some(name) and not assignments.names.has(name) {
     fail InputError { message: "--control: there's no group called {name}" }
@@ -96,13 +100,26 @@ fn main() -> u8 {
     last cli.read<Options> returned given and typed == given.tolerance
   }
 
-  // Either form of output is written from what the check found.
-  claim before report.write(_, shown) {
-    last findings.check returned found and identical(found, shown)
+  // Either form of output is written from that experiment, and from what the check found.
+  claim before report.write(described, shown) {
+    (last read_experiment returned read and identical(read, described))
+      and (last findings.check returned found and identical(found, shown))
   }
 
-  claim before listing.write(_, shown) {
-    last findings.check returned found and identical(found, shown)
+  claim before listing.write(described, shown) {
+    (last read_experiment returned read and identical(read, described))
+      and (last findings.check returned found and identical(found, shown))
+  }
+
+  // Both have my images, and other people's only if they weren't to be left out.
+  claim before report.write(described, shown) {
+    last cli.read<Options> returned given
+      and rules.lists_my_images(shown, described, given.only_mine)
+  }
+
+  claim before listing.write(described, shown) {
+    last cli.read<Options> returned given
+      and rules.lists_my_images(shown, described, given.only_mine)
   }
 
   // Apart from --help, which fails the reading of options, it only exits with 0 after a check that

@@ -1,9 +1,9 @@
 // The rules in NOTES.md. `findings.check` claims rules 1 to 5 and 7 of what it finds in each
-// channel, and main claims rule 6.
+// channel, and main claims rules 6 and 8.
 import ./channel { Shot, has_all_data, is_placed_in_time, is_true_to, records_of }
 import ./comparisons { is_made_if_wanted, names_the_shared_sets, share_a_set }
 import ./counter { goes_back }
-import ./experiment { Experiment }
+import ./experiment { Experiment, has_the_images_asked_for }
 import ./factors { Factor }
 import ./findings { Criteria, Findings }
 import ./service { Event }
@@ -46,11 +46,18 @@ pub spec fn no_set_spans_a_drop(found: Findings, study: Experiment) -> Bool {
   }
 }
 
+spec fn times_listed(found: Findings, image: Text) -> Int {
+  times_placed(found.sets, image) + found.lacking.count(each => each.image == image)
+}
+
 // Rule 2: each image is in exactly one set, or is listed as lacking data.
 pub spec fn has_each_image_once(found: Findings, study: Experiment) -> Bool {
-  every image in study.images {
-    times_placed(found.sets, image) + found.lacking.count(each => each.image == image) == 1
-  }
+  every image in study.images { times_listed(found, image) == 1 }
+}
+
+pub spec fn has_no_other_image(found: Findings, study: Experiment) -> Bool {
+  (every set in found.sets, shot in set.shots { study.images.has(shot.image) })
+    and every each in found.lacking { study.images.has(each.image) }
 }
 
 // An image is only listed if it does lack data.
@@ -135,6 +142,17 @@ pub spec fn no_sets_could_be_one(found: Findings, study: Experiment) -> Bool {
     any a in found.sets[i].shots, b in found.sets[j].shots {
       not could_share_a_set(a, b, found, study)
     }
+  }
+}
+
+// Rules 2 and 8, in terms of the groups file: each image that it names is listed once in each
+// channel, and with --only-mine no other is. What's counted as left out is then just the others.
+pub spec fn lists_my_images(channels: [Findings], study: Experiment, only_mine: Bool) -> Bool {
+  named = study.assignments.by_image
+  has_the_images_asked_for(study, only_mine) and every found in channels {
+    (every image, _ in named { times_listed(found, image) == 1 })
+      and (not only_mine or every set in found.sets, shot in set.shots { named.has(shot.image) })
+      and (not only_mine or every each in found.lacking { named.has(each.image) })
   }
 }
 
