@@ -42,7 +42,8 @@
   lacking a group, unless `--only-mine` leaves them out, and only their lamp counter is used.
 - An image that's left out counts once, however many records, channels or files it's in, and even if
   it's only in a channel that I never used. Its rows are still read, so a mistake that stops the
-  check does so there too, and a column that only they fill is still named as not compared.
+  check does so there too, and a column that only they fill is still named as not compared. The
+  count is written like the Summary's others, as in `1,200 images`.
 - A record that's repeated counts once. If two for one image and channel differ, it lacks data,
   even if they're within a tolerance.
 - An image whose time or lamp hours can't be read lacks data. These stop the check instead: a log

@@ -33,6 +33,13 @@ check 0
 "$PROGRAM" records.csv --groups records.csv --log log.csv > report
 grep -q 'c2: no warnings' report
 
+# With --only-mine, a groups file that names 1,000 of them leaves the rest out.
+head -n 3001 records.csv > mine.csv
+"$PROGRAM" records.csv --groups mine.csv --log log.csv --only-mine > report
+[ "$(tail -n 1 report)" = "  Left out: 49,000 images that the groups file doesn't name" ]
+"$PROGRAM" records.csv --groups mine.csv --log log.csv --only-mine --csv > listing.csv
+[ "$(wc -l < listing.csv)" -eq 3001 ]
+
 write_records jumpy
 check 1
 
