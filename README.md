@@ -46,7 +46,19 @@ no time zone. They can be in a `date` column, a `time` column, or split between 
 | `--lamp-hours N` | How far `lamp_hours` may vary within a set (50). |
 | `--lamp-days N` | How many days a set may span, where `lamp_hours` isn't recorded (30). |
 | `--split-sessions` | Never put two sessions in one set. |
+| `--only-mine` | Leave out the images that the groups file doesn't name. |
 | `--csv` | List each image's set as CSV, in place of the report, to join to your measurements. |
+
+## Other people's images
+If the records hold everybody's images, each one that isn't yours is listed as lacking data. With
+`--only-mine`, an image is yours if the groups file names it exactly, even with a blank group. The
+others aren't listed in the report or the CSV, and aren't a warning. So that you notice if you
+forgot to name some of your own, the report's Summary ends by counting them, if there are any:
+
+    Left out: 2 images that the groups file doesn't name
+
+This is safer than deleting their rows. Their lamp counters are still followed, and may be all that
+shows a lamp change between two of your images.
 
 ## Settings that are measured
 A power of 5 mW may be recorded as 4.97, 5.03 and 5.01. With `--tolerance power_mw=0.2`, two numbers
@@ -92,9 +104,12 @@ been read. src/rules.stet states them.
   from one record to a later one of the same channel with a lower counter, whoever took those two.
   "Later" means that the written times show it, so `2026-03-09` and `2026-03-09 14:30` have no
   order.
-- In each channel, each image is in exactly one set, or is listed once as lacking data. It's only
+- In each channel, each image that the groups file names is in exactly one set, or is listed once as
+  lacking data. So is every other image in the records, without `--only-mine`. An image is only
   listed if it lacks something named above, its time or lamp hours can't be read, its records
   disagree, or the channel has no settings.
+- With `--only-mine`, no other image is in a set or is listed. Those that are counted as left out
+  are exactly the images in the records that the groups file doesn't name, each once.
 - Every pair of groups is compared (with `--control`, every pair that includes it), and is flagged
   exactly when no set contains both. The sets named for it are just those that contain both.
 - No two images in a set differ in a setting by more than its tolerance, or at all if it has none or
@@ -115,7 +130,7 @@ tested:
 - Reading the files, their times, numbers and lamp hours, and each tolerance's column and amount.
 - Telling notes and lamp changes by their wording.
 - Writing the report and the CSV, with their ranges of values, what two sets are said to differ in,
-  the names for sessions and the reasons for lacking data.
+  the names for sessions, the reasons for lacking data and the line that says how many are left out.
 - Just where a lamp change that nobody logged is put, and so which images lack data because of it.
   That's tested in every channel, on histories in which the time of the change is known. It's proved
   that each drop in a counter has a change, and that none is added if no counter drops.
@@ -123,8 +138,8 @@ tested:
 - Finding strays, the groups that the sets connect, and what partly tracks the treatment.
 
 The whole command is compared with a slow model on generated experiments, which have times of day,
-counters, sessions, notes, tolerances and other options. That covers the sets, strays, verdicts,
-tracking and exit code.
+counters, sessions, notes, other people's images, tolerances and other options. That covers the
+sets, strays, verdicts, tracking, the number left out and the exit code.
 
 100,000 images in three channels, with four groups, take about 4 seconds and 1 GB of memory. With three
 noisy settings and tolerances so tight that each image is a set of its own, they take about 10
