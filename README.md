@@ -96,46 +96,49 @@ more than one thing drifts, the rule is:
 - A comparison has **no fair basis** if no set contains both groups.
 
 ## What's proved, and what's tested
-These are proved of what the command finds, for any records, groups, log and tolerances once they've
-been read. src/rules.stet states them.
-- Images on opposite sides of a lamp change or other service event in the log never share a set, and
-  an image that could be on either side is in none.
-- Two images never share a set if the later one has the lower `lamp_hours`. Nor does any set reach
-  from one record to a later one of the same channel with a lower counter, whoever took those two.
-  "Later" means that the written times show it, so `2026-03-09` and `2026-03-09 14:30` have no
-  order.
-- In each channel, each image that the groups file names is in exactly one set, or is listed once as
-  lacking data. So is every other image in the records, without `--only-mine`. An image is only
-  listed if it lacks something named above, its time or lamp hours can't be read, its records
-  disagree, or the channel has no settings.
-- With `--only-mine`, no other image is in a set or is listed. Those that are counted as left out
-  are exactly the images in the records that the groups file doesn't name, each once.
-- Every pair of groups is compared (with `--control`, every pair that includes it), and is flagged
-  exactly when no set contains both. The sets named for it are just those that contain both.
-- No two images in a set differ in a setting by more than its tolerance, or at all if it has none or
-  a value isn't a number. Their lamp ages are within the limit that you asked for. Each image's
-  group, time, settings, session and lamp age are the ones in your files. A session or lamp age that
-  the records don't give is worked out from the times, as NOTES.md says.
-- No two sets of a channel could be one. Some image of each would differ by more than that, or have
-  a service event between them, or be from two sessions under `--split-sessions`.
-- In each comparison, each setting, the session and the lamp age is found to track the treatment
-  (and not just partly) exactly when both groups have images in sets, and no value of one group's
-  matches any of the other's.
-- Once its options are accepted, the command only exits with 0 after a check that found nothing to
-  be flagged, stray, lacking data or tracking the treatment.
+These rules are proved for any records, groups, log and tolerances. The proofs begin once those have
+been read, and end before the report or the CSV is written. src/rules.stet states the rules.
+- Images on opposite sides of a lamp change or other service event in the log never share a set. An
+  image that could be on either side is in no set.
+- Two images never share a set if the later one has the lower `lamp_hours`. "Later" means that the
+  written times show it, so `2026-03-09` and `2026-03-09 14:30` have no order.
+- If the counter goes back between two records of one channel, whoever took them, an image from
+  before both never shares a set with one from after both, in any channel. If no counter goes back,
+  no lamp change is added to those in the log.
+- In each channel that your groups use, each image that the groups file names is in exactly one set,
+  or is listed once as lacking data. So is every other image in the records, without `--only-mine`.
+- An image is only listed as lacking data for a reason given above, or because its time or lamp
+  hours can't be read, its records disagree, or the channel has no settings.
+- With `--only-mine`, no image is in a set or is listed unless the groups file names it. Every other
+  image in the records is counted as left out, just once.
+- Every pair of groups is compared (with `--control`, every pair that includes it). A pair is
+  flagged exactly when no set contains both groups, and otherwise you're pointed to just the sets
+  that do.
+- Every two images in a set match in each setting: exactly, or within its tolerance if both are
+  numbers. Their lamp ages are within the limit that you asked for.
+- Each image is judged by its own group and record. If the records give no session or lamp age,
+  that's worked out from the times, as NOTES.md says.
+- No two sets of a channel could be joined. The result would have two images that don't match in a
+  setting or in lamp age, have a service event between them, or are from two sessions under
+  `--split-sessions`.
+- A setting, the session or the lamp age is found to track the treatment (and not just partly)
+  exactly when both groups have images in sets, and no value of one group matches any of the other.
+- Once its options are accepted, the command only exits with 0 if the check found no flagged
+  comparison, no stray, no image lacking data and nothing that tracks the treatment.
 
-The proofs stop at what the check is given and what it finds, and don't rule out a crash. They
-rely on a setting's numbers having been sorted, which is checked on every run. The rest is only
-tested:
-- Reading the files, their times, numbers and lamp hours, and each tolerance's column and amount.
-- Telling notes and lamp changes by their wording.
-- Writing the report and the CSV, with their ranges of values, what two sets are said to differ in,
-  the names for sessions, the reasons for lacking data and the line that says how many are left out.
-- Just where a lamp change that nobody logged is put, and so which images lack data because of it.
-  That's tested in every channel, on histories in which the time of the change is known. It's proved
-  that each drop in a counter has a change, and that none is added if no counter drops.
-- Where a drift is cut, and that this doesn't depend on the groups or on the order of the rows.
+The proofs don't rule out a crash. They also assume that the numbers of a setting with a tolerance
+were sorted correctly, which is checked on every run. The rest is only tested:
+- Reading the files, with their times, numbers and lamp hours, and reading each tolerance. A counter
+  that can't be read or dated shows no lamp change.
+- Telling from its wording whether a log entry is a note or a lamp change.
+- Exactly when a lamp change that nobody logged is taken to have happened. That decides which images
+  between the two records, or on their days, lack data or go with which lamp.
+- Telling apart two sessions that were worked out from the times. When each one began is proved, but
+  they're compared by their names, which aren't.
+- Where drifting values are cut, and that this doesn't depend on the groups or on the rows' order.
 - Finding strays, the groups that the sets connect, and what partly tracks the treatment.
+- Writing the report and the CSV. That includes their counts and ranges of values, what two sets are
+  said to differ in, the reasons for lacking data and the "Left out" line.
 
 The whole command is compared with a slow model on generated experiments, which have times of day,
 counters, sessions, notes, other people's images, tolerances and other options. That covers the
