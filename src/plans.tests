@@ -31,11 +31,15 @@ type Flaws = List<(u8, Flaw)> where it.size <= 2
 type Foreign = List<(Few, Color, Exposure)> where it.size <= 3
 type Color = red | green | blue
 
-pub table Wording | text: Str        | divides: Bool | is_lamp: Bool {
-  lamp            | "Replaced bulb"  | true          | true
-  lamp_note       | "note: new lamp" | true          | true
-  service         | "lamp aligned"   | true          | false
-  note            | "Note: no oil"   | false         | false
+// `cells` has an entry's part, event and details.
+pub table Wording | cells: Str            | divides: Bool | is_lamp: Bool {
+  lamp            | ",Replaced bulb,"     | true          | true
+  lamp_note       | ",note: new lamp,"    | true          | true
+  lamp_in_part    | "new burner,service," | true          | true
+  lamp_in_details | ",note,lamp swapped"  | true          | true
+  service         | ",lamp aligned,"      | true          | false
+  note            | ",Note: no oil,"      | false         | false
+  scattered_words | "lamp,note,new oil"   | false         | false
 }
 
 type Entries = List<(Time, Wording)> where it.size <= 3
@@ -179,12 +183,12 @@ pub fn Plan.files(self) -> List<(Text, Text)> {
     records.add("i{row.image},{row.channel},{row.when?.text() else ""},{numbers.join(",")}\n")
   }
 
-  var groups = "image,group\n", log = "date,event\n"
+  var groups = "image,group\n", log = "date,part,event,details\n"
   for image in 0..@images().size {
     groups.add("i{image},{if @group(image) is some(group) { "g{group}" } else { "" }}\n")
   }
 
-  for (when, wording) in @log { log.add("{when.text()},{wording.text}\n") }
+  for (when, wording) in @log { log.add("{when.text()},{wording.cells}\n") }
 
   [("records", records), ("groups", groups), ("log", log)]
 }

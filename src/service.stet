@@ -1,6 +1,6 @@
 // The instrument's service log, which divides time into periods.
 import unicode
-import ./sheet { Sheet }
+import ./sheet { Row, Sheet }
 import ./span { Span }
 
 pub data Event { during: Span, date: Text, description: Text, is_lamp_change: Bool }
@@ -48,9 +48,14 @@ fn mentions(text: Str, stems: [Str]) -> Bool {
   })
 }
 
+fn tells_of_lamp_change(cell: Str) -> Bool {
+  text = unicode.name_key(cell)
+  mentions(text, lamp_words) and mentions(text, change_words)
+}
+
+// Only the event can be a bare "lamp", since in another column that may just name a part.
 fn is_lamp_change(description: Str) -> Bool {
-  text = unicode.name_key(description)
-  lamp_words.has(text) or (mentions(text, lamp_words) and mentions(text, change_words))
+  lamp_words.has(unicode.name_key(description)) or tells_of_lamp_change(description)
 }
 
 fn is_note(description: Str) -> Bool {
@@ -58,8 +63,21 @@ fn is_note(description: Str) -> Bool {
   (text == "note" or text.starts_with("note:")) and not is_lamp_change(description)
 }
 
+// Whether a lamp change that any of the row's cells tells of is among the events, at its time.
+spec fn is_heeded(row: Row, time_columns: [Int], events: [Event]) -> Bool {
+  every cell in row.cells {
+    not tells_of_lamp_change(cell) or any event in events {
+      event.is_lamp_change and span.parse(row.joined(time_columns)) == event.during
+    }
+  }
+}
+
 // Every entry but a note is an event, so a lamp change divides the images however it's worded.
 pub fn read(log: Sheet) -> ServiceLog {
+  claim if succeeds {
+    every row in log.rows { is_heeded(row, log.time_columns(), result.events) }
+  }
+
   time_columns = log.time_columns()
   event_column = log.column("event")
   var events = List<Event>()
