@@ -6,8 +6,9 @@
   where deleting those rows by hand wouldn't.
 
 ## Rules that must always hold
-1. Images taken on opposite sides of a lamp change never share a set. If I can't tell which side an
-   image is on, it's in no set. Two images never share a set if the later one has the lower counter.
+1. Images taken on opposite sides of a lamp change never share a set, whichever column of the log
+   tells of it. If I can't tell which side an image is on, it's in no set. Two images never share a
+   set if the later one has the lower counter.
 2. Each image that my groups file names is in exactly one set per color channel, or is listed as
    lacking data. So is every other image in the records, without `--only-mine`. One that has all its
    data is never listed.
@@ -66,6 +67,9 @@
   a form of change, replace, new, swap or install. That holds even for a note. They count within a
   word too, as in "lightbulb", but not in "clamp", "unchanged" or "knew". So "new lamp ordered" is
   one, and explains a drop in the counter around it.
+- An entry is also a lamp change if one of its other cells has both such words. Each cell is judged
+  alone, and there a bare "lamp" isn't enough. Unless the event is itself a lamp change, the report
+  quotes the first such cell in its place. The entry still needs an event.
 - A counter that goes back by any amount, between any two readings of one channel, with no lamp
   change logged there, counts as one in every channel. The report mentions it, but by itself it
   isn't a warning. Drops that overlap in time are one change, in the time that they have in common.

@@ -81,7 +81,8 @@ more than one thing drifts, the rule is:
 ## What the report means
 - Images in one **set** have matching settings, no service event between them, and a lamp age within
   the limit. Every entry in the log is a service event, unless its `event` is `note` or begins with
-  `note:`. So is a lamp counter that goes back.
+  `note:`. So is a lamp counter that goes back, and a note that tells of a lamp change in any of its
+  columns.
 - **A lamp change that isn't logged can go unseen,** since a counter is only followed within each
   channel. GFP at 30 hours, then DAPI at 2, then GFP at 40 shows no change, and the two GFP images
   share a set. So log every lamp change.

@@ -63,6 +63,12 @@ fn is_note(description: Str) -> Bool {
   (text == "note" or text.starts_with("note:")) and not is_lamp_change(description)
 }
 
+// A lamp change that's only told of in another column takes the event's place.
+fn description_of(row: Row, event: Str) -> Text {
+  if is_lamp_change(event) { return event }
+  row.cells.first_where(cell => tells_of_lamp_change(cell)) else event
+}
+
 // Whether a lamp change that any of the row's cells tells of is among the events, at its time.
 spec fn is_heeded(row: Row, time_columns: [Int], events: [Event]) -> Bool {
   every cell in row.cells {
@@ -82,7 +88,7 @@ pub fn read(log: Sheet) -> ServiceLog {
   event_column = log.column("event")
   var events = List<Event>()
   for row in log.rows {
-    description = log.required(row, event_column)
+    description = description_of(row, log.required(row, event_column))
     if is_note(description) { continue }
 
     date = row.joined(time_columns)

@@ -59,6 +59,30 @@ test "an entry is a lamp change when its words mean a lamp and a change" {
   expect is_note("note: {wording}") == not is_lamp_change(wording)
 }
 
+fn events_in(cells: Str) -> List<(Text, Bool)> {
+  log = read(sheet_of("date,part,event,details\n2026-03-09,{cells}\n"))
+  log.events.map(event => (event.description, event.is_lamp_change))
+}
+
+test "the first cell that tells of a lamp change is quoted, unless the event is one" {
+  expect events_in("new bulb,{each("note", "service")},lamp replaced") == [("new bulb", true)]
+  expect events_in("lamp,service,lamp replaced") == [("lamp replaced", true)]
+  expect events_in("new bulb,Lamp,lamp replaced") == [("Lamp", true)]
+  expect events_in("new bulb,note: new lamp,") == [("note: new lamp", true)]
+}
+
+test "each cell is judged alone, and only the event can be a bare lamp" {
+  expect events_in(each("lamp,note,", "lamp,note: replaced,", "lamp,note,new")).is_empty()
+  expect events_in("lamp,replaced,") == [("replaced", false)]
+}
+
+test "a lamp change in another column still needs a date and an event" {
+  expect read(sheet_of("date,event,details\n,note,new lamp\n")) fails InputError { .. }
+  expect events_in(",,new lamp") fails InputError {
+    message: "in.csv, line 2: the event is missing",
+  }
+}
+
 expect is_lamp_change("Replaced Hg burner") and not is_lamp_change("lamp aligned")
 expect log_of("2026-03-09,Note: out of oil\n2026-03-10,note\n").events.is_empty()
 expect log_of("").period_name(0) == "none logged"
