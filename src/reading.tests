@@ -61,3 +61,25 @@ test "a lamp change in the log's details parts the images, and is quoted" with s
   inputs = Inputs { log: "date,event,details,by\n2026-03-02 09:30,note,lamp replaced,Lee\n" }
   expect inputs.run() == CommandResult { exit_code: 1, stdout: expected }
 }
+
+fn refusal(message: Str) -> CommandResult {
+  CommandResult { exit_code: 2, stderr: "scopecheck: {message}\n" }
+}
+
+const second_heading = "this is a second heading row: was another file joined to this one?"
+
+test "two joined exports are refused" with scenarios {
+  joined = """
+    image,channel,time,gain,binning
+    a,GFP,2026-03-02 09:00,1,2
+    image,channel,time,binning,gain
+    b,GFP,2026-03-02 10:00,1,2
+    """
+  expect Inputs { records: [joined] }.run("--only-mine")
+    == refusal("r1.csv, line 3: {second_heading}")
+}
+
+test "two joined groups files are refused" with scenarios {
+  inputs = Inputs { groups: "image,group\na,ctl\nb,trt\n\u{feff}Group,Image\nctl,c\n" }
+  expect inputs.run("--csv") == refusal("g.csv, line 4: {second_heading}")
+}
