@@ -22,6 +22,7 @@
 7. No two sets of a channel could be joined into one that keeps all these rules.
 8. With `--only-mine`, no image is listed that my groups file doesn't name, and the number left out
    is exact.
+9. A heading row is never taken for an image.
 
 ## Other rules
 - Names of images, groups and channels match exactly, so `Aa` and `aa` are two groups. Headings
@@ -50,6 +51,9 @@
 - An image whose time or lamp hours can't be read lacks data. These stop the check instead: a log
   entry that can't be dated, a missing image, channel or event, values under no heading, an image in
   two groups, fewer than two groups, and groups none of whose images has a record.
+- A second heading row stops the check, whatever the options. In the records that's a row with the
+  cells `image` and `channel`, and in the groups one with `image` and `group`. They may be in any
+  columns, are matched as headings are, and may follow a byte-order mark.
 - An option that's given twice stops the check, apart from `--ignore`, `--tolerance` and those that
   take no value. So there's only one log.
 - A tolerance stops the check if its amount is bad or absent, or if its column isn't a setting in

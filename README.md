@@ -35,6 +35,9 @@ All are CSV files in UTF-8, with commas, semicolons or tabs. It doesn't open the
 | `--groups` | image | `image`, `group` |
 | `--log` | service event | `date`, `event` |
 
+Give several exports as separate files. Two that were joined into one are refused at the second
+heading row.
+
 Write times as `2026-03-09`, `2026-03-09 14:30` or `2026-03-09T14:30:05`, on the lab's clock and with
 no time zone. They can be in a `date` column, a `time` column, or split between the two.
 

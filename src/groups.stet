@@ -16,6 +16,8 @@ pub fn read(source: Sheet) -> Assignments {
 
   image_column = source.column("image")
   group_column = source.column("group")
+  source.refuse_second_heading(["image", "group"])
+
   var names = Set<Text>(), by_image = Map<Text, Text?>()
   for row in source.rows {
     invariant every _, each in by_image {

@@ -14,6 +14,9 @@ pub data Record { image: Text, channel: Text, time: Text, values: Map<Text, Text
 
 // `ignored` has the columns to leave out, as the user typed them.
 pub fn read(sheets: [Sheet], ignored: [Text]) -> List<Record> {
+  // This comes first, since a column to ignore may only be in a second heading row.
+  for each in sheets { each.refuse_second_heading(["image", "channel"]) }
+
   skipped = ignored.map(name => sheet.heading_key(name))
   for heading in skipped {
     if label_columns.has(heading) or not sheets.any(each => each.headings.has(heading)) {

@@ -44,6 +44,21 @@ pub fn Sheet.error(self, row: Row, problem: Str) -> InputError {
   InputError { message: "{@name}, line {row.line}: {problem}" }
 }
 
+// A row that has all of these headings, in any columns, begins a file that was joined to this one.
+// Its columns may be in another order, so the rows below it can't be read.
+pub fn Sheet.refuse_second_heading(self, headings: [Str]) {
+  for row in @rows {
+    if headings.all(heading => row.cells.any(cell => is_heading(cell, heading))) {
+      fail @error(row, "this is a second heading row: was another file joined to this one?")
+    }
+  }
+}
+
+// A joined file brings its byte-order mark with it.
+fn is_heading(cell: Str, heading: Str) -> Bool {
+  heading_key(cell.trim_prefix("\u{feff}")) == heading
+}
+
 // Returns a cell that can't be left blank.
 pub fn Sheet.required(self, row: Row, column: Size) -> Text {
   if row.cells[column].is_empty() { fail @error(row, "the {@headings[column]} is missing") }
