@@ -83,6 +83,39 @@ test "a lamp change in another column still needs a date and an event" {
   }
 }
 
+// Words that hold one of the rule's stems, and what each means. A maker may join any of them.
+table Word | text: Str  | is_lamp: Bool | is_change: Bool {
+  lamp     | "lamp"     | true          | false
+  arc_lamp | "ArcLamp"  | true          | false
+  bulb     | "bulb"     | true          | false
+  clamp    | "CLAMP"    | false         | false
+  change   | "change"   | false         | true
+  changing | "Changing" | false         | true
+  surname  | "Chang"    | false         | false
+  new      | "new"      | false         | true
+}
+
+type Prefix = multi | p | patch | short
+type Suffix = s | fit
+
+// A word with more letters on either side, and perhaps no space after it.
+data Compound { prefix: Prefix?, word: Word, suffix: Suffix?, is_joined: Bool }
+
+fn Compound.text(self) -> Text {
+  space = if @is_joined { "" } else { " " }
+  "{@prefix?.name else ""}{@word.text}{@suffix?.name else ""}{space}"
+}
+
+test "a word means the same wherever it comes in a longer one, in any column" (
+  words: [Compound; 3],
+) {
+  wording = words.map(each => each.text()).join("")
+  is_meant = words.any(each => each.word.is_lamp) and words.any(each => each.word.is_change)
+  for cells in [",note: {wording},", ",note,{wording}"] {
+    expect events_in(cells).map(event => event.1) == if is_meant { [true] } else { [] }
+  }
+}
+
 expect is_lamp_change("Replaced Hg burner") and not is_lamp_change("lamp aligned")
 expect log_of("2026-03-09,Note: out of oil\n2026-03-10,note\n").events.is_empty()
 expect log_of("").period_name(0) == "none logged"
