@@ -69,8 +69,9 @@
   the log has none before it.
 - An event is a lamp change if it's just "lamp", "bulb" or "burner", or has one of those along with
   a form of change, replace, new, swap or install. That holds even for a note. They count within a
-  word too, as in "lightbulb", but not in "clamp", "unchanged" or "knew". So "new lamp ordered" is
-  one, and explains a drop in the counter around it.
+  word too, as in "lightbulb" or "exchanged", but not in one that begins like "unchanged" or "knew".
+  "Lamp" never counts in "clamp", wherever in a word that comes, except in "arclamp". "Chang" counts
+  only in "change" or "changing".
 - An entry is also a lamp change if one of its other cells has both such words. Each cell is judged
   alone, and there a bare "lamp" isn't enough. Unless the event is itself a lamp change, the report
   quotes the first such cell in its place. The entry still needs an event.

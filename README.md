@@ -89,6 +89,9 @@ more than one thing drifts, the rule is:
 - **A lamp change that isn't logged can go unseen,** since a counter is only followed within each
   channel. GFP at 30 hours, then DAPI at 2, then GFP at 40 shows no change, and the two GFP images
   share a set. So log every lamp change.
+- **A log entry's words can mislead.** Any cell that has both a lamp word and a change word is taken
+  for a lamp change, and so "new lamp ordered" and "lamp checked by Dr Newman" are. Such an entry
+  can flag a fair comparison. It can also hide a real change, by explaining a drop in the counter.
 - An image **lacks data** if it has no group, no record in the channel, or no value for something
   that's recorded for your other images there. It also does if it could be on either side of a
   service event, so give the time of an event that was on a day when you took images, and log any

@@ -35,10 +35,10 @@ pub fn ServiceLog.new(unsorted: [Event]) -> ServiceLog {
 }
 
 const lamp_words = ["lamp", "bulb", "burner"]
-const change_words = ["chang", "replac", "new", "swap", "install"]
+const change_words = ["change", "changing", "replac", "new", "swap", "install"]
 
 // Those count within a word too, as in "lightbulb" or "exchanged", unless it begins like this.
-const unrelated_words = ["clamp", "unchang", "knew"]
+const unrelated_words = ["unchang", "knew"]
 const between_words = ascii_set_where(byte => not byte.is_letter())
 
 fn mentions(text: Str, stems: [Str]) -> Bool {
@@ -50,8 +50,11 @@ fn mentions(text: Str, stems: [Str]) -> Bool {
 
 fn tells_of_lamp_change(cell: Str) -> Bool {
   text = unicode.name_key(cell)
-  mentions(text, lamp_words) and mentions(text, change_words)
+  mentions(without_clamps(text), lamp_words) and mentions(text, change_words)
 }
+
+// The "lamp" in "multiclamp" is no lamp, but the one in "arclamp" is.
+fn without_clamps(text: Str) -> Text { text.replace("arclamp", "lamp").replace("clamp", " ") }
 
 // Only the event can be a bare "lamp", since in another column that may just name a part.
 fn is_lamp_change(description: Str) -> Bool {
