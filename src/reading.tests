@@ -240,3 +240,13 @@ test "only the notes that are about a new lamp part the images" with scenarios {
   expect Inputs { records: [records], groups, log }.run("--csv")
     == CommandResult { stdout: expected }
 }
+
+test "a value under no heading is refused in the log" with scenarios {
+  inputs = Inputs { log: "date,event,\n2026-03-02 09:30,note: oil refilled,lamp replaced\n" }
+  expect inputs.run() == refusal("l.csv, line 2: column 3 has no heading")
+}
+
+test "a value under no heading is refused in the groups" with scenarios {
+  inputs = Inputs { groups: "image,group,\na,ctl,trt\nb,trt,\n" }
+  expect inputs.run() == refusal("g.csv, line 2: column 3 has no heading")
+}
