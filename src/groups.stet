@@ -14,6 +14,8 @@ pub fn read(source: Sheet) -> Assignments {
     }
   }
 
+  claim if succeeds { every row in source.rows { source.has_heading_for_each_value(row) } }
+
   image_column = source.column("image")
   group_column = source.column("group")
   source.refuse_second_heading(["image", "group"])

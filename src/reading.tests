@@ -250,3 +250,35 @@ test "a value under no heading is refused in the groups" with scenarios {
   inputs = Inputs { groups: "image,group,\na,ctl,trt\nb,trt,\n" }
   expect inputs.run() == refusal("g.csv, line 2: column 3 has no heading")
 }
+
+// Adds a column with no heading, which has `value` on one line and a space on the others.
+fn with_unnamed_column(text: Str, column: Size, line: Int, value: Str) -> Text {
+  var lines = List<Text>()
+  for index, written in text.lines() {
+    var cells = written.split(',').map(cell => "{cell}")
+    cells.insert(column, if index + 1 == line { value } else { " " })
+    lines.push(cells.join(","))
+  }
+
+  lines.join("\n")
+}
+
+// The rows that would otherwise be passed over count too: a note, and an image with no group.
+test "in any file, a column with no heading is refused exactly when it has a value" with scenarios {
+  plain = Inputs {
+    records: ["{two_images}c,GFP,2026-03-02 11:00,1\n"],
+    groups: "image,group\na,ctl\nb,trt\nc,\n",
+    log: "date,event\n2026-03-01,new lamp\n2026-03-02,note\n,note: no oil\n",
+  }
+
+  (file, column, line, value) = (each("r1", "g", "l"), each(0..3), each(2..5), each("", "x"))
+  var inputs = copy plain
+  match file {
+    "r1" => inputs.records[0] = with_unnamed_column(plain.records[0], column, line, value)
+    "g" => inputs.groups = with_unnamed_column(plain.groups, column, line, value)
+    else => inputs.log = with_unnamed_column(plain.log, column, line, value)
+  }
+
+  refused = refusal("{file}.csv, line {line}: column {column + 1} has no heading")
+  expect inputs.run() == if value.is_empty() { plain.run() } else { refused }
+}

@@ -87,6 +87,8 @@ pub fn read(log: Sheet) -> ServiceLog {
     every row in log.rows { is_heeded(row, log.time_columns(), result.events) }
   }
 
+  claim if succeeds { every row in log.rows { log.has_heading_for_each_value(row) } }
+
   time_columns = log.time_columns()
   event_column = log.column("event")
   var events = List<Event>()

@@ -44,6 +44,10 @@ pub fn Sheet.error(self, row: Row, problem: Str) -> InputError {
   InputError { message: "{@name}, line {row.line}: {problem}" }
 }
 
+pub spec fn Sheet.has_heading_for_each_value(self, row: Row) -> Bool {
+  every column, heading in @headings { heading != "" or row.cells.get(column) == "" }
+}
+
 // A row that has all of these headings, in any columns, begins a file that was joined to this one.
 // Its columns may be in another order, so the rows below it can't be read.
 pub fn Sheet.refuse_second_heading(self, headings: [Str]) {
