@@ -51,6 +51,8 @@
 - An image whose time or lamp hours can't be read lacks data. These stop the check instead: a log
   entry that can't be dated, a missing image, channel or event, values under no heading, an image in
   two groups, fewer than two groups, and groups none of whose images has a record.
+- A column with no heading is fine in any file if it has no values. `NA` and the like are values in
+  the groups and the log.
 - A second heading row stops the check, whatever the options. In the records that's a row with the
   cells `image` and `channel`, and in the groups one with `image` and `group`. They may be in any
   columns, are matched as headings are, and may follow a byte-order mark.

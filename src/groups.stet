@@ -14,7 +14,9 @@ pub fn read(source: Sheet) -> Assignments {
     }
   }
 
-  claim if succeeds { every row in source.rows { source.has_heading_for_each_value(row) } }
+  claim if succeeds {
+    every row in source.rows { source.has_heading_for_each_value(row) }
+  }
 
   image_column = source.column("image")
   group_column = source.column("group")
@@ -26,6 +28,7 @@ pub fn read(source: Sheet) -> Assignments {
       if each is some(name) { names.has(name) }
     }
 
+    source.refuse_value_with_no_heading(row)
     image = source.required(row, image_column)
     group = row.cells[group_column]
     edit assigned = by_image.get_or_insert(image, none)

@@ -40,11 +40,12 @@ fn read_sheet(source: Sheet, skipped: [Text]) -> List<Record> {
   time_columns = source.time_columns()
   source.rows.map(written => {
     row = with_missing_blank(written)
+    if not skipped.has("") { source.refuse_value_with_no_heading(row) }
+
     var values = Map<Text, Text>()
     for column, heading in source.headings {
       cell = row.cells[column]
       if label_columns.has(heading) or skipped.has(heading) or cell.is_empty() { continue }
-      if heading.is_empty() { fail source.error(row, "column {column + 1} has no heading") }
       values[heading] = if heading == session_column { cell } else { plain_number(cell) }
     }
 

@@ -48,6 +48,11 @@ test "a record that can't be told apart from others stops the check" {
   expect refusal("image,channel,time,\na,GFP,,3\n", []) == "in.csv, line 2: column 4 has no heading"
 }
 
+test "a column with no heading may say nothing, or be ignored" {
+  expect refusal("image,channel,time,\na,GFP,,NA\n", []) == "accepted"
+  expect refusal("image,channel,time,\na,GFP,,3\n", [""]) == "accepted"
+}
+
 test "only a setting can be ignored" {
   name = each("gian", "time")
   expect refusal("image,channel,time,gain\n", [name])

@@ -87,12 +87,15 @@ pub fn read(log: Sheet) -> ServiceLog {
     every row in log.rows { is_heeded(row, log.time_columns(), result.events) }
   }
 
-  claim if succeeds { every row in log.rows { log.has_heading_for_each_value(row) } }
+  claim if succeeds {
+    every row in log.rows { log.has_heading_for_each_value(row) }
+  }
 
   time_columns = log.time_columns()
   event_column = log.column("event")
   var events = List<Event>()
   for row in log.rows {
+    log.refuse_value_with_no_heading(row)
     description = description_of(row, log.required(row, event_column))
     if is_note(description) { continue }
 

@@ -48,6 +48,17 @@ pub spec fn Sheet.has_heading_for_each_value(self, row: Row) -> Bool {
   every column, heading in @headings { heading != "" or row.cells.get(column) == "" }
 }
 
+// Nothing says what such a value is, and it may have slipped out of the column beside it.
+pub fn Sheet.refuse_value_with_no_heading(self, row: Row) {
+  claim succeeds == @has_heading_for_each_value(row)
+
+  for column, heading in @headings {
+    if heading.is_empty() and not row.cells[column].is_empty() {
+      fail @error(row, "column {column + 1} has no heading")
+    }
+  }
+}
+
 // A row that has all of these headings, in any columns, begins a file that was joined to this one.
 // Its columns may be in another order, so the rows below it can't be read.
 pub fn Sheet.refuse_second_heading(self, headings: [Str]) {
