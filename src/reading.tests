@@ -282,3 +282,37 @@ test "in any file, a column with no heading is refused exactly when it has a val
   refused = refusal("{file}.csv, line {line}: column {column + 1} has no heading")
   expect inputs.run() == if value.is_empty() { plain.run() } else { refused }
 }
+
+test "a spreadsheet's copy of a record is a repeat, unless a time or number differs"
+    with scenarios {
+  export = """
+    image,channel,time,power_mw,lamp_hours
+    a,GFP,2026-03-02 09:00,5,4.5
+    b,GFP,2026-03-02 09:10,5.1,4.6
+    c,GFP,2026-03-02 09:20,5,4.8
+    d,GFP,2026-03-02 09:30,5,5
+    """
+  saved = """
+    image,channel,time,power_mw,lamp_hours
+    a,GFP,2026-03-02 9:00,5,"4,5"
+    b,GFP,2026-03-02T09:10,"5,1",4.6
+    c,GFP,2026-03-02 09:20:00,5,4.8
+    d,GFP,2026-03-02 09:30,5.1,5
+    """
+  expected = """
+    image,channel,group,set,problem
+    a,GFP,ctl,1,
+    b,GFP,trt,1,
+    c,GFP,ctl,,two records that disagree
+    d,GFP,trt,,two records that disagree
+
+    """
+  inputs = Inputs {
+    records: [export, saved],
+    groups: "image,group,\na,ctl,\nb,trt,\nc,ctl,\nd,trt,\n",
+    log: "date,event,\n2026-03-01,lamp replaced,\n",
+  }
+
+  expect inputs.run("--tolerance power_mw=0.2 --csv")
+    == CommandResult { exit_code: 1, stdout: expected }
+}
