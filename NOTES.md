@@ -23,6 +23,7 @@
 8. With `--only-mine`, no image is listed that my groups file doesn't name, and the number left out
    is exact.
 9. A heading row is never taken for an image.
+10. Giving a record again, with its time and numbers meaning the same, changes no set or warning.
 
 ## Other rules
 - Names of images, groups and channels match exactly, so `Aa` and `aa` are two groups. Headings
@@ -46,8 +47,11 @@
   it's only in a channel that I never used. Its rows are still read, so a mistake that stops the
   check does so there too, and a column that only they fill is still named as not compared. The
   count is written like the Summary's others, as in `1,200 images`.
-- A record that's repeated counts once. If two for one image and channel differ, it lacks data,
-  even if they're within a tolerance.
+- A record that's repeated counts once, and the report quotes the first. If two for one image and
+  channel differ, it lacks data, even if they're within a tolerance. Two times agree if they stand
+  for the same day, minute or second, so 9:00 is 09:00, but 09:00:00 isn't. In `lamp_hours` and in a
+  setting that has a tolerance, equal numbers agree, such as 4,5 and 4.5. Any other setting has to
+  match as it would in a set.
 - An image whose time or lamp hours can't be read lacks data. These stop the check instead: a log
   entry that can't be dated, a missing image, channel or event, values under no heading, an image in
   two groups, fewer than two groups, and groups none of whose images has a record.

@@ -36,7 +36,8 @@ All are CSV files in UTF-8, with commas, semicolons or tabs. It doesn't open the
 | `--log` | service event | `date`, `event` |
 
 Give several exports as separate files. Two that were joined into one are refused at the second
-heading row.
+heading row. A record that's given again counts once, even if a spreadsheet has made `09:00` into
+`9:00`, or `4.5` into `4,5` in `lamp_hours` or a setting with a tolerance.
 
 Write times as `2026-03-09`, `2026-03-09 14:30` or `2026-03-09T14:30:05`, on the lab's clock and with
 no time zone. They can be in a `date` column, a `time` column, or split between the two.

@@ -37,8 +37,7 @@ pub spec fn Allowance.lets_match(self, a: Text, b: Text) -> Bool {
 pub fn read(given: [Text], settings: [Text], ignored: [Text]) -> List<Allowance> {
   var allowed = List<Allowance>()
   for option in given {
-    (name, amount) = option.cut_last('=')
-    column = sheet.heading_key(name)
+    (column, amount) = (column_of(option), option.cut_last('=').1)
     if ignored.any(each => sheet.heading_key(each) == column) {
       fail refusal("{column} is also ignored")
     }
@@ -54,6 +53,9 @@ pub fn read(given: [Text], settings: [Text], ignored: [Text]) -> List<Allowance>
 
   allowed
 }
+
+// Names the column in a COLUMN=AMOUNT.
+pub fn column_of(option: Str) -> Text { sheet.heading_key(option.cut_last('=').0) }
 
 fn refusal(problem: Str) -> InputError { InputError { message: "--tolerance: {problem}" } }
 

@@ -10,6 +10,7 @@ import ./findings { Criteria, Findings }
 import ./groups
 import ./listing
 import ./records
+import ./repeats
 import ./report
 import ./rules
 import ./service
@@ -62,8 +63,9 @@ fn read_experiment(options: Options) -> Experiment {
   }
 
   sheets = options.records.map(file => read_sheet(file))
+  measured = options.tolerance.map(option => allowances.column_of(option))
   Experiment(
-    records.read(sheets, options.ignore),
+    repeats.counted_once(records.read(sheets, options.ignore), measured),
     records.setting_columns(sheets, options.ignore),
     assignments,
     service.read(read_sheet(options.log)),
