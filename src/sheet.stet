@@ -69,9 +69,10 @@ pub fn Sheet.refuse_second_heading(self, headings: [Str]) {
   }
 }
 
-// A joined file brings its byte-order mark with it.
+// A joined file brings its byte-order mark with it. For a heading that's one plain word, this
+// matches as `heading_key` does, and saves making a key for every cell.
 fn is_heading(cell: Str, heading: Str) -> Bool {
-  heading_key(cell.trim_prefix("\u{feff}")) == heading
+  unicode.trim(cell.trim_prefix("\u{feff}")).equals_no_case_ascii(heading)
 }
 
 // Returns a cell that can't be left blank.
