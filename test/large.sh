@@ -40,6 +40,12 @@ head -n 3001 records.csv > mine.csv
 "$PROGRAM" records.csv --groups mine.csv --log log.csv --only-mine --csv > listing.csv
 [ "$(wc -l < listing.csv)" -eq 3001 ]
 
+# A spreadsheet's copy of every record changes nothing.
+"$PROGRAM" records.csv --groups records.csv --log log.csv > report
+sed '2,$ { s/,/;/g; s/ 0/ /; s/$/,0/; }; 1 s/,/;/g' records.csv > copy.csv
+"$PROGRAM" records.csv copy.csv --groups records.csv --log log.csv > report_with_copy
+cmp report report_with_copy
+
 write_records jumpy
 check 1
 
