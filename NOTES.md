@@ -1,9 +1,10 @@
 # Notes
 
 ## Open questions about the spec
-- **Does a left-out image's lamp counter still count?** It's taken to, since rule 1 needs it: someone
-  else's reading may be all that shows a lamp change between two of mine. So `--only-mine` can warn
-  where deleting those rows by hand wouldn't.
+- **Should a log cell that spans lines be refused?** If two rows of a hand-typed log have `"` for
+  "ditto" in the last column, CSV reads them and the rows between as one entry. A lamp change among
+  them is then dated by the first row, so images on both sides of it can share a set. Such a file is
+  valid CSV, so it's accepted.
 
 ## Rules that must always hold
 1. Images taken on opposite sides of a lamp change never share a set, whichever column of the log

@@ -105,7 +105,8 @@ more than one thing drifts, the rule is:
 
 ## What's proved, and what's tested
 These rules are proved for any records, groups, log and tolerances. The proofs begin once those have
-been read, and end before the report or the CSV is written. src/rules.stet states the rules.
+been read and repeated records dropped, and end before the report or the CSV is written.
+src/rules.stet states the rules.
 - Images on opposite sides of a lamp change or other service event in the log never share a set. An
   image that could be on either side is in no set.
 - Two images never share a set if the later one has the lower `lamp_hours`. "Later" means that the
@@ -134,11 +135,19 @@ been read, and end before the report or the CSV is written. src/rules.stet state
 - Once its options are accepted, the command only exits with 0 if the check found no flagged
   comparison, no stray, no image lacking data and nothing that tracks the treatment.
 
+Three things are also proved of reading the files, once they've been split into cells:
+- If any cell of a log entry is found to have a lamp word and a change word, there's a lamp change
+  at that entry's time, or the log is refused.
+- The groups and the log are never accepted with a value under no heading.
+- Dropping repeated records loses no image from any channel, and no time or reading of the counter.
+
 The proofs don't rule out a crash. They also assume that the numbers of a setting with a tolerance
 were sorted correctly, which is checked on every run. The rest is only tested:
-- Reading the files, with their times, numbers and lamp hours, and reading each tolerance. A counter
-  that can't be read or dated shows no lamp change.
-- Telling from its wording whether a log entry is a note or a lamp change.
+- The rest of reading the files, with their times, numbers and lamp hours, and reading each
+  tolerance. That includes refusing a second heading row. A counter that can't be read or dated
+  shows no lamp change.
+- Telling whether two records' settings and sessions agree, and that a repeat changes nothing.
+- Telling from its wording whether a log entry is a note or a lamp change, and which cell is quoted.
 - Exactly when a lamp change that nobody logged is taken to have happened. That decides which images
   between the two records, or on their days, lack data or go with which lamp.
 - Telling apart two sessions that were worked out from the times. When each one began is proved, but

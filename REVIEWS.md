@@ -1,4 +1,6 @@
 # Reviews
+Bugs 1, 2, 4 and 5 below have since been fixed, and so has gap 9, apart from its ditto marks. Bugs 3
+and 6 are open.
 
 ## 2027-01-07, after `--only-mine` was added
 I found three bugs, all in reading the files or writing the report, and none in how the sets are
