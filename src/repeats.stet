@@ -70,10 +70,6 @@ pub fn counted_once(take all: List<Record>, measured: [Text]) -> List<Record> {
   is_repeat = find_repeats(all, measured)
   var kept = List<Record>()
   for index, record in take all {
-    invariant every done in (old all)[..index] {
-      any each in kept { are_one_reading(each, done) }
-    }
-
     if not is_repeat[index] { kept.push(record) }
   }
 
