@@ -200,7 +200,7 @@ fn columns_of(study: Experiment, channel: Str) -> Columns {
   }
 }
 
-// `found` has the image's records in this channel. More than one is fine if they're the same.
+// `found` has the image's records in this channel. Repeats were dropped as they were read.
 fn shot_of(study: Experiment, columns: Columns, image: Str, found: [Record]) -> Shot {
   claim if succeeds {
     result.image == image and is_placed_in_time(result, study.log)

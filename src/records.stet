@@ -40,6 +40,8 @@ fn read_sheet(source: Sheet, skipped: [Text]) -> List<Record> {
   time_columns = source.time_columns()
   source.rows.map(written => {
     row = with_missing_blank(written)
+
+    // Even a column with no heading can be left out, by --ignore "".
     if not skipped.has("") { source.refuse_value_with_no_heading(row) }
 
     var values = Map<Text, Text>()

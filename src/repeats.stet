@@ -10,7 +10,7 @@ data Meaning {
   channel: Text,
   taken: Span?,
   unreadable_time: Text?,
-  hours: Duration?,
+  hours: Duration?,            // as the check reads them, so that no reading can be dropped
   values: List<(Text, Text)>,  // in the order of their columns' names
 }
 
