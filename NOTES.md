@@ -1,11 +1,5 @@
 # Notes
 
-## Open questions about the spec
-- **Should a log cell that spans lines be refused?** If two rows of a hand-typed log have `"` for
-  "ditto" in the last column, CSV reads them and the rows between as one entry. A lamp change among
-  them is then dated by the first row, so images on both sides of it can share a set. Such a file is
-  valid CSV, so it's accepted.
-
 ## Rules that must always hold
 1. Images taken on opposite sides of a lamp change never share a set, whichever column of the log
    tells of it. If I can't tell which side an image is on, it's in no set. Two images never share a

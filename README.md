@@ -87,12 +87,6 @@ more than one thing drifts, the rule is:
   the limit. Every entry in the log is a service event, unless its `event` is `note` or begins with
   `note:`. So is a lamp counter that goes back, and a note that tells of a lamp change in any of its
   columns.
-- **A lamp change that isn't logged can go unseen,** since a counter is only followed within each
-  channel. GFP at 30 hours, then DAPI at 2, then GFP at 40 shows no change, and the two GFP images
-  share a set. So log every lamp change.
-- **A log entry's words can mislead.** Any cell that has both a lamp word and a change word is taken
-  for a lamp change, and so "new lamp ordered" and "lamp checked by Dr Newman" are. Such an entry
-  can flag a fair comparison. It can also hide a real change, by explaining a drop in the counter.
 - An image **lacks data** if it has no group, no record in the channel, or no value for something
   that's recorded for your other images there. It also does if it could be on either side of a
   service event, so give the time of an event that was on a day when you took images, and log any
@@ -102,6 +96,34 @@ more than one thing drifts, the rule is:
   common, and **partly** does if at most half of each group can be matched in the other. Values that
   match count as in common.
 - A comparison has **no fair basis** if no set contains both groups.
+
+## Limits that can mislead you
+A lamp change can be missed or misdated, so log every one, in plain English and with its time.
+- A counter is only followed within each channel. GFP at 30 hours, then DAPI at 2, then GFP at 40
+  shows no change, and the two GFP images share a set.
+- A note in other words, such as `note: bulb blew, fitted the spare`, or in another language, isn't
+  seen as a lamp change. Neither is a counter that leaps, or one that can't be read or dated.
+- Any cell that has both a lamp word and a change word is taken for a lamp change, and so "new lamp
+  ordered" and "lamp checked by Dr Newman" are. Such an entry can flag a fair comparison.
+- Any logged change that could be within a drop in the counter explains it, even if the real change
+  came at another time.
+- In the log, `00:00:00` is a real time. If a spreadsheet adds it to a date, the change comes before
+  all of that day's images.
+- A cell of the log may span lines. So a `"` for "ditto" can join several rows into one, and a lamp
+  change among them then gets the first row's date.
+
+The report can say less than you'd expect.
+- It names only the last event before a set, which may not be the lamp change. It rounds lamp ages,
+  and prints a run of spaces as one, so two values that don't match can look as if they do.
+- Tracking is judged over a whole channel, and not within each set.
+- A session's name that's used again is one session. `-` and `auto` are values that match.
+- The records' `group` column isn't read, and a setting that's blank for all your images is no
+  warning.
+
+Two more things may surprise you.
+- Someone else's counter can part your images, or make them lack data, even with `--only-mine`.
+- Hundreds of groups are slow if each image is a set of its own, as when you forget to `--ignore`
+  the stage position.
 
 ## What's proved, and what's tested
 These rules are proved for any records, groups, log and tolerances. The proofs begin once those have
