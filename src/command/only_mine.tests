@@ -1,27 +1,11 @@
 // Runs the whole command with --only-mine.
-import server/scenarios { CommandResult, run_command }
-import /src/main as command
+import server/scenarios { CommandResult }
+import ./harness { Inputs, refusal }
 
 const my_groups = "image,group\nc1,control\nc2,control\nd1,drug\nd2,drug\n"
 
-// Each text in `sheets` is a file of records.
-fn run(sheets: [Str], options: Str, groups: Str = my_groups) -> CommandResult {
-  var files: List<(Text, Text)> = [
-    ("g.csv", groups),
-    ("l.csv", "date,event\n2026-01-12,lamp replaced\n"),
-  ]
-  var line = "--groups g.csv --log l.csv {options}"
-  for index, records in sheets {
-    files.push(("r{index}.csv", records))
-    line.add(" r{index}.csv")
-  }
-
-  var result = CommandResult {}
-  scenarios.run(command.main, autostart: false, files: files.map(x => (x.0[..], x.1.bytes)), () => {
-    result = run_command(line)
-  })
-
-  result
+fn inputs(records: [Text], groups: Str = my_groups) -> Inputs {
+  Inputs { records, groups, log: "date,event\n2026-01-12,lamp replaced\n" }
 }
 
 const everybody = """
@@ -78,7 +62,7 @@ test "other people's images are no warning, and each is counted once" with scena
       Left out: 2 images that the groups file doesn't name
 
     """
-  expect run([everybody], "--only-mine") == CommandResult { stdout: expected }
+  expect inputs([everybody]).run("--only-mine") == CommandResult { stdout: expected }
 }
 
 test "the CSV has just my images, and no count of the others" with scenarios {
@@ -94,7 +78,7 @@ test "the CSV has just my images, and no count of the others" with scenarios {
     d2,DAPI,drug,1,
 
     """
-  expect run([everybody], "--only-mine --csv") == CommandResult { stdout: expected }
+  expect inputs([everybody]).run("--only-mine --csv") == CommandResult { stdout: expected }
 }
 
 test "without the switch, other people's images lack data" with scenarios {
@@ -114,7 +98,7 @@ test "without the switch, other people's images lack data" with scenarios {
     x2,DAPI,,,not assigned to a group
 
     """
-  expect run([everybody], "--csv") == CommandResult { exit_code: 1, stdout: expected }
+  expect inputs([everybody]).run("--csv") == CommandResult { exit_code: 1, stdout: expected }
 }
 
 test "names match exactly, and an image whose group is blank is still mine" with scenarios {
@@ -162,8 +146,9 @@ test "names match exactly, and an image whose group is blank is still mine" with
 
     """
   groups = "{my_groups}test,\n"
-  expect run([records], "--only-mine", groups) == CommandResult { exit_code: 1, stdout: report }
-  expect run([records], "--csv --only-mine", groups)
+  expect inputs([records], groups).run("--only-mine")
+    == CommandResult { exit_code: 1, stdout: report }
+  expect inputs([records], groups).run("--csv --only-mine")
     == CommandResult { exit_code: 1, stdout: listing }
 }
 
@@ -197,7 +182,7 @@ test "nothing is said if no image is left out" with scenarios {
       GFP: no warnings
 
     """
-  expect run([just_mine], "--only-mine") == CommandResult { stdout: expected }
+  expect inputs([just_mine]).run("--only-mine") == CommandResult { stdout: expected }
 }
 
 test "it works with several files and other options" with scenarios {
@@ -248,31 +233,30 @@ test "it works with several files and other options" with scenarios {
       Left out: 3 images that the groups file doesn't name
 
     """
-  expect run([first, second], "--only-mine --tolerance power_mw=0.2 --control control")
+  expect inputs([first, second]).run("--only-mine --tolerance power_mw=0.2 --control control")
     == CommandResult { exit_code: 1, stdout: expected }
 }
 
 test "records with none of my images still stop the check" with scenarios {
   records = "image,channel,time,gain,lamp_hours\nx1,GFP,2026-03-02 14:00,4,102\n"
-  expect run([records], "--only-mine") == CommandResult {
-    exit_code: 2,
-    stderr: "scopecheck: no image in the groups has a record: the names have to match exactly\n",
-  }
+  expect inputs([records]).run("--only-mine")
+    == refusal("no image in the groups has a record: the names have to match exactly")
 }
 
 test "a mistake in someone else's row still stops the check" with scenarios {
   records = just_mine + each("x1,,2026-03-02,1,1", ",GFP,2026-03-02,1,1", "x1,GFP,2026-03-02,1,1,9")
-  result = run([records], "--only-mine")
+  result = inputs([records]).run("--only-mine")
   expect result.exit_code == 2
-  expect result == run([records], "")
+  expect result == inputs([records]).run()
 }
 
 test "like the other switches, it can be given twice" with scenarios {
-  expect run([everybody], "--only-mine --only-mine") == run([everybody], "--only-mine")
+  expect inputs([everybody]).run("--only-mine --only-mine")
+    == inputs([everybody]).run("--only-mine")
 }
 
 test "--help describes the switch" with scenarios {
-  line = run([], "--help").stdout.lines().first_where(each => each.contains("--only-mine"))
+  line = inputs([]).run("--help").stdout.lines().first_where(each => each.contains("--only-mine"))
   expect line?.ends_with("leave out the images that the groups file doesn't name") == true
 }
 
@@ -283,7 +267,7 @@ test "a lamp change that only other people's counters show still parts my images
     x1,{channel},2026-03-02 09:12,4,100
     x2,{channel},2026-03-02 09:15,4,0
     """
-  result = run([records], "--only-mine")
+  result = inputs([records]).run("--only-mine")
   expect result.exit_code == 1
   expect result.stdout.starts_with(
     "The lamp's counter went back between 2026-03-02 09:12 and 2026-03-02 09:15."

@@ -1,31 +1,6 @@
 // Runs the whole command on files as people and spreadsheets write them.
-import server/scenarios { CommandResult, run_command }
-import /src/main as command
-
-const two_images = "image,channel,time,gain\na,GFP,2026-03-02 09:00,1\nb,GFP,2026-03-02 10:00,1\n"
-
-// Each text in `records` is a file: r1.csv, r2.csv and so on.
-data Inputs {
-  records: List<Text> = [two_images],
-  groups: Text = "image,group\na,ctl\nb,trt\n",
-  log: Text = "date,event\n",
-}
-
-fn Inputs.run(self, options: Str = "") -> CommandResult {
-  var files: List<(Text, Text)> = [("g.csv", @groups), ("l.csv", @log)]
-  var line = "--groups g.csv --log l.csv {options}"
-  for index, text in @records {
-    files.push(("r{index + 1}.csv", text))
-    line.add(" r{index + 1}.csv")
-  }
-
-  var result = CommandResult {}
-  scenarios.run(command.main, autostart: false, files: files.map(x => (x.0[..], x.1.bytes)), () => {
-    result = run_command(line)
-  })
-
-  result
-}
+import server/scenarios { CommandResult }
+import ./harness { Inputs, refusal, two_images }
 
 test "a lamp change in the log's details parts the images, and is quoted" with scenarios {
   expected = """
@@ -60,10 +35,6 @@ test "a lamp change in the log's details parts the images, and is quoted" with s
     """
   inputs = Inputs { log: "date,event,details,by\n2026-03-02 09:30,note,lamp replaced,Lee\n" }
   expect inputs.run() == CommandResult { exit_code: 1, stdout: expected }
-}
-
-fn refusal(message: Str) -> CommandResult {
-  CommandResult { exit_code: 2, stderr: "scopecheck: {message}\n" }
 }
 
 const second_heading = "this is a second heading row: was another file joined to this one?"
@@ -265,9 +236,10 @@ fn with_unnamed_column(text: Str, column: Size, line: Int, value: Str) -> Text {
 
 // The rows that would otherwise be passed over count too: a note, and an image with no group.
 test "in any file, a column with no heading is refused exactly when it has a value" with scenarios {
+  groups = "image,group\na,ctl\nb,trt\nc,\n"
   plain = Inputs {
     records: ["{two_images}c,GFP,2026-03-02 11:00,1\n"],
-    groups: "image,group\na,ctl\nb,trt\nc,\n",
+    groups,
     log: "date,event\n2026-03-01,new lamp\n2026-03-02,note\n,note: no oil\n",
   }
 
@@ -275,7 +247,7 @@ test "in any file, a column with no heading is refused exactly when it has a val
   var inputs = copy plain
   match file {
     "r1" => inputs.records[0] = with_unnamed_column(plain.records[0], column, line, value)
-    "g" => inputs.groups = with_unnamed_column(plain.groups, column, line, value)
+    "g" => inputs.groups = with_unnamed_column(groups, column, line, value)
     else => inputs.log = with_unnamed_column(plain.log, column, line, value)
   }
 

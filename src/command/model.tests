@@ -1,8 +1,7 @@
 // Compares the whole command with a slow model of the rules in README.md and NOTES.md, which calls
 // none of the program's code. Times are in seconds.
-import server/scenarios { run_command }
-import /src/main as command
-import ./helpers { When }
+import server/scenarios
+import ../helpers { When }
 import ./plans { Few, Plan }
 
 data Event { from: Int, to: Int, is_lamp: Bool, shown_by: Drop? = none }
@@ -386,18 +385,16 @@ fn check_left_out(plan: Plan, report: Str) {
 }
 
 fn check_against_model(plan: Plan) {
-  files = plan.files()
-  scenarios.run(command.main, autostart: false, files: files.map(x => (x.0[..], x.1.bytes)), () => {
-    listing = run_command("{plan.arguments()} --csv")
-    report = run_command(plan.arguments())
-    image_count = plan.images().size + listed_foreign(plan).size
-    expect listing.stdout.lines().size == 1 + plan.channels().size * image_count
-    check_left_out(plan, report.stdout)
-    expect report.stdout.count("The lamp's counter went back") == unlogged_events(plan).size
+  inputs = plan.inputs()
+  listing = inputs.run("{plan.options()} --csv")
+  report = inputs.run(plan.options())
+  image_count = plan.images().size + listed_foreign(plan).size
+  expect listing.stdout.lines().size == 1 + plan.channels().size * image_count
+  check_left_out(plan, report.stdout)
+  expect report.stdout.count("The lamp's counter went back") == unlogged_events(plan).size
 
-    warns = plan.channels().map(name => check_channel(plan, name, listing.stdout, report.stdout))
-    expect report.exit_code == listing.exit_code == if warns.has(true) { 1 } else { 0 }
-  })
+  warns = plan.channels().map(name => check_channel(plan, name, listing.stdout, report.stdout))
+  expect report.exit_code == listing.exit_code == if warns.has(true) { 1 } else { 0 }
 }
 
 test "the whole command matches the model" (plan: Plan) with scenarios { check_against_model(plan) }

@@ -1,6 +1,6 @@
 // Gives the whole command a drawn experiment, and then copies of its records too.
-import server/scenarios { run_command }
-import /src/main as command
+import server/scenarios
+import ./harness { Inputs }
 import ./plans { Plan }
 
 // Other ways to write a time, and a whole number.
@@ -26,7 +26,7 @@ fn Spelling.digits(self, cell: Str, allows_exponent: Bool) -> Text {
 
 // Writes some of the plan's records again, with semicolons and with the columns in reverse.
 fn copies(plan: Plan, picks: [(u8, Spelling)]) -> Text {
-  lines = plan.files()[0].1.lines().map(line => line.split(',').map(cell => "{cell}"))
+  lines = plan.inputs().records[0].lines().map(line => line.split(',').map(cell => "{cell}"))
   var text = "{lines[0].reversed().join(";")}\n"
   for (pick, spelling) in picks {
     var cells = copy lines[1 + Int(pick) % (lines.size - 1)]
@@ -51,12 +51,11 @@ test "giving records again, written in other ways, changes nothing that's printe
   plan: Plan,
   picks: List<(u8, Spelling)>,
 ) with scenarios {
-  files = plan.files() + [("copies", copies(plan, picks))]
-  scenarios.run(command.main, autostart: false, files: files.map(x => (x.0[..], x.1.bytes)), () => {
-    for line in [plan.arguments(), "{plan.arguments()} --csv"] {
-      once = run_command(line)
-      expect once.exit_code <= 1
-      expect run_command("{line} copies") == once
-    }
-  })
+  original = plan.inputs()
+  repeated = Inputs { ..original, records: original.records + [copies(plan, picks)] }
+  for options in [plan.options(), "{plan.options()} --csv"] {
+    once = original.run(options)
+    expect once.exit_code <= 1
+    expect repeated.run(options) == once
+  }
 }

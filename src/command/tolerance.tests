@@ -1,23 +1,13 @@
 // Runs the whole command with --tolerance.
-import server/scenarios { CommandResult, run_command }
-import /src/main as command
+import server/scenarios { CommandResult }
+import ./harness { Inputs }
 
-const groups = "image,group\nc1,control\nc2,control\nc3,control\nd1,drug\nd2,drug\nd3,drug\n"
+const two_each = "image,group\nc1,control\nc2,control\nd1,drug\nd2,drug\n"
+const third_drug = "{two_each}d3,drug\n"
+const old_lamp = "date,event\n2026-01-12,lamp replaced\n"
 
-// The groups name just the images that have a record.
-fn run(records: Str, options: Str, more_events: Str = "") -> CommandResult {
-  named = groups.lines().filter(line => records.contains(line.cut(',').0))
-  files: List<(Text, Text)> = [
-    ("r.csv", records),
-    ("g.csv", named.join("\n")),
-    ("l.csv", "date,event\n2026-01-12,lamp replaced\n{more_events}"),
-  ]
-  var result = CommandResult {}
-  scenarios.run(command.main, autostart: false, files: files.map(x => (x.0[..], x.1.bytes)), () => {
-    result = run_command("r.csv --groups g.csv --log l.csv {options}")
-  })
-
-  result
+fn inputs(records: Str, groups: Str = two_each, log: Str = old_lamp) -> Inputs {
+  Inputs { records: [records], groups, log }
 }
 
 const two_channels = """
@@ -74,7 +64,7 @@ test "each tolerance is named where it applies, in the order given and as typed"
       BF: no warnings
 
     """
-  result = run(two_channels, "--tolerance 'Power mW'=0.10 --tolerance exposure_ms=1%")
+  result = inputs(two_channels).run("--tolerance 'Power mW'=0.10 --tolerance exposure_ms=1%")
   expect result == CommandResult { stdout: expected }
 }
 
@@ -122,7 +112,7 @@ test "a stray is only said to differ in the settings that don't all match" with 
       GFP: 0 of 1 comparison flagged, 1 stray image
 
     """
-  result = run(records, "--tolerance exposure_ms=0.01 --tolerance power_mw=0.2")
+  result = inputs(records, third_drug).run("--tolerance exposure_ms=0.01 --tolerance power_mw=0.2")
   expect result == CommandResult { exit_code: 1, stdout: expected }
 }
 
@@ -176,7 +166,7 @@ test "a setting's values are given as a range, and then the others" with scenari
       GFP: 1 of 1 comparison flagged, 1 stray image; groups differ in power_mw
 
     """
-  result = run(records, "--tolerance power_mw=5%")
+  result = inputs(records, "{two_each}c3,control\n").run("--tolerance power_mw=5%")
   expect result == CommandResult { exit_code: 1, stdout: expected }
 }
 
@@ -190,7 +180,8 @@ test "two sets differ by their lowest and highest values, whenever those were ta
     d2,GFP,2026-03-02 09:30,5.1,103
     d3,GFP,2026-03-02 09:40,5.25,104
     """
-  expect run(records, "--tolerance power=0.2").stdout.contains("      power: 5.25 vs 5 to 5.12\n")
+  result = inputs(records, third_drug).run("--tolerance power=0.2")
+  expect result.stdout.contains("      power: 5.25 vs 5 to 5.12\n")
 }
 
 test "values that aren't numbers are given in the order taken" with scenarios {
@@ -201,7 +192,9 @@ test "values that aren't numbers are given in the order taken" with scenarios {
     c3,GFP,2026-03-02 09:30,off
     d1,GFP,2026-03-02 09:00,5.0
     """
-  expect run(records, "--tolerance power=1").stdout.contains("control: off, auto\n      drug: 5\n")
+  groups = "image,group\nc1,control\nc2,control\nc3,control\nd1,drug\n"
+  result = inputs(records, groups).run("--tolerance power=1")
+  expect result.stdout.contains("control: off, auto\n      drug: 5\n")
 }
 
 test "a drift is cut at its widest gap, and a tie keeps the lower pair" with scenarios {
@@ -228,7 +221,7 @@ test "a drift is cut at its widest gap, and a tie keeps the lower pair" with sce
     c2,DAPI,control,2,stray
 
     """
-  result = run(records, "--tolerance power_mw=0.2 --csv")
+  result = inputs(records).run("--tolerance power_mw=0.2 --csv")
   expect result == CommandResult { exit_code: 1, stdout: expected }
 }
 
@@ -248,7 +241,7 @@ test "images from another lamp age don't split a set" with scenarios {
     d2,GFP,drug,2,
 
     """
-  result = run(records, "--tolerance power_mw=0.1 --csv")
+  result = inputs(records).run("--tolerance power_mw=0.1 --csv")
   expect result == CommandResult { stdout: expected }
 }
 
@@ -270,19 +263,20 @@ test "negative numbers and decimal commas are compared exactly" with scenarios {
     d2,GFP,drug,,no sensor_temp recorded
 
     """
-  result = run(records, "--tolerance sensor_temp=1% --csv", "2026-03-09,lamp replaced\n")
+  log = "{old_lamp}2026-03-09,lamp replaced\n"
+  result = inputs(records, third_drug, log).run("--tolerance sensor_temp=1% --csv")
   expect result == CommandResult { exit_code: 1, stdout: expected }
 }
 
-fn refusal(options: Str) -> Text {
-  result = run(two_channels, options)
+fn problem_with(options: Str) -> Text {
+  result = inputs(two_channels).run(options)
   expect (result.exit_code, result.stdout) == (2, "")
   result.stderr.trim_prefix("scopecheck: --tolerance: ").trim()
 }
 
 test "only a setting can have a tolerance" with scenarios {
   name = each("lamp_hours", "session", "time", "group", "gain")
-  expect refusal("--tolerance {name}=5") == "the records have no setting called {name}"
+  expect problem_with("--tolerance {name}=5") == "the records have no setting called {name}"
 }
 
 test "a mistake in a tolerance names the column" with scenarios {
@@ -292,5 +286,5 @@ test "a mistake in a tolerance names the column" with scenarios {
     ("--tolerance power_mw", "needs an amount"),
     ("--tolerance power_mw=101%", "needs an amount"),
   )
-  expect refusal(options).starts_with("power_mw {problem}")
+  expect problem_with(options).starts_with("power_mw {problem}")
 }

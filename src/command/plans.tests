@@ -1,5 +1,6 @@
 // Small experiments for the generator to draw, and the files and options that stand for them.
-import ./helpers { When }
+import ../helpers { When }
+import ./harness { Inputs }
 
 pub type Few = Int where 0 <= it <= 2
 type Either = Int where 0 <= it <= 1
@@ -175,7 +176,7 @@ fn cell(number: Int?) -> Text {
   if number is some(value) { "{value}" } else { "" }
 }
 
-pub fn Plan.files(self) -> List<(Text, Text)> {
+pub fn Plan.inputs(self) -> Inputs {
   var records = "image,channel,time,gain,zoom,power,heat,session,lamp_hours\n"
   for row in @rows() {
     numbers =
@@ -190,11 +191,11 @@ pub fn Plan.files(self) -> List<(Text, Text)> {
 
   for (when, wording) in @log { log.add("{when.text()},{wording.cells}\n") }
 
-  [("records", records), ("groups", groups), ("log", log)]
+  Inputs { records: [records], groups, log }
 }
 
-pub fn Plan.arguments(self) -> Text {
-  var line = "records --groups groups --log log --lamp-hours {@lamp_hours} --lamp-days {@lamp_days}"
+pub fn Plan.options(self) -> Text {
+  var line = "--lamp-hours {@lamp_hours} --lamp-days {@lamp_days}"
   if @ignores_zoom { line.add(" --ignore zoom") }
   if @splits_sessions { line.add(" --split-sessions") }
   if @only_mine { line.add(" --only-mine") }
