@@ -16,6 +16,19 @@ pub data Inputs {
   log: Text = "date,event\n",
 }
 
+pub const fair = """
+  image,group,channel,time,exposure,lamp_hours
+  c1,control,GFP,2026-03-02 09:00,200,120
+  t1,treated,GFP,2026-03-02 09:30,200.0,120.5
+  c2,control,GFP,2026-03-04 09:00,200,130
+  t2,treated,GFP,2026-03-04 09:30,200,130.5
+  """
+
+// For records that have a column for the group.
+pub fn with_groups(records: Str, log: Str = "date,event\n2026-02-01,lamp change\n") -> Inputs {
+  Inputs { records: [records], groups: none, log }
+}
+
 pub fn Inputs.command_line(self, options: Str = "") -> Text {
   names = List.filled_by(@records.size, index => records_name(index))
   groups_name = if @groups is none { "r1.csv" } else { "g.csv" }

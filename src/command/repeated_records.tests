@@ -1,7 +1,41 @@
-// Gives the whole command a drawn experiment, and then copies of its records too.
-import server/scenarios
+// What the command makes of a record that's given twice.
+import server/scenarios { CommandResult }
 import ./harness { Inputs }
 import ./plans { Plan }
+
+test "a spreadsheet's copy of a record is a repeat, unless a time or number differs"
+    with scenarios {
+  export = """
+    image,channel,time,power_mw,lamp_hours
+    a,GFP,2026-03-02 09:00,5,4.5
+    b,GFP,2026-03-02 09:10,5.1,4.6
+    c,GFP,2026-03-02 09:20,5,4.8
+    d,GFP,2026-03-02 09:30,5,5
+    """
+  saved = """
+    image,channel,time,power_mw,lamp_hours
+    a,GFP,2026-03-02 9:00,5,"4,5"
+    b,GFP,2026-03-02T09:10,"5,1",4.6
+    c,GFP,2026-03-02 09:20:00,5,4.8
+    d,GFP,2026-03-02 09:30,5.1,5
+    """
+  expected = """
+    image,channel,group,set,problem
+    a,GFP,ctl,1,
+    b,GFP,trt,1,
+    c,GFP,ctl,,two records that disagree
+    d,GFP,trt,,two records that disagree
+
+    """
+  inputs = Inputs {
+    records: [export, saved],
+    groups: "image,group,\na,ctl,\nb,trt,\nc,ctl,\nd,trt,\n",
+    log: "date,event,\n2026-03-01,lamp replaced,\n",
+  }
+
+  expect inputs.run("--tolerance power_mw=0.2 --csv")
+    == CommandResult { exit_code: 1, stdout: expected }
+}
 
 // Other ways to write a time, and a whole number.
 data Spelling { has_t: Bool, has_short_hour: Bool, has_fraction: Bool, number: NumberForm }

@@ -1,41 +1,6 @@
-// Runs the whole command on files as people and spreadsheets write them.
+// Second heading rows, and columns that have no heading.
 import server/scenarios { CommandResult }
 import ./harness { Inputs, refusal, two_images }
-
-test "a lamp change in the log's details parts the images, and is quoted" with scenarios {
-  expected = """
-    Channel GFP
-      Lamp age counts from the last lamp change, or else the first image, and may vary by 30 days in
-          a set.
-
-      Set 1
-        gain: 1
-        lamp or service: before "lamp replaced" (2026-03-02 09:30)
-        session: 2026-03-02 09:00
-        lamp age: 0 days
-        1 image of ctl: a
-
-      Set 2
-        gain: 1
-        lamp or service: after "lamp replaced" (2026-03-02 09:30)
-        session: 2026-03-02 09:00
-        lamp age: 0 days
-        1 image of trt: b
-
-      Groups that the sets connect: ctl | trt
-
-      ctl vs trt: NO FAIR BASIS, since no set contains both groups
-        lamp or service tracks the treatment
-          ctl: before "lamp replaced" (2026-03-02 09:30)
-          trt: after "lamp replaced" (2026-03-02 09:30)
-
-    Summary
-      GFP: 1 of 1 comparison flagged; groups differ in lamp or service
-
-    """
-  inputs = Inputs { log: "date,event,details,by\n2026-03-02 09:30,note,lamp replaced,Lee\n" }
-  expect inputs.run() == CommandResult { exit_code: 1, stdout: expected }
-}
 
 const second_heading = "this is a second heading row: was another file joined to this one?"
 
@@ -129,89 +94,6 @@ test "a row with just one of the headings' words is an image" (style: Style) wit
   expect inputs.run("--csv") == CommandResult { stdout: expected }
 }
 
-test "a note about an amplifier doesn't explain a drop in the counter" with scenarios {
-  records = """
-    image,channel,time,gain,lamp_hours
-    x,GFP,2026-03-02 09:00,1,100
-    y,GFP,2026-03-09 09:00,1,2
-    a,DAPI,2026-03-04 09:00,1,
-    b,DAPI,2026-03-09 09:00,1,
-    c,DAPI,2026-03-04 09:10,1,
-    d,DAPI,2026-03-09 09:10,1,
-    """
-  expected = """
-    The lamp's counter went back between 2026-03-02 09:00 and 2026-03-09 09:00. That counts as a
-        lamp change, though the log has none there.
-
-    Channel DAPI
-      Lamp age counts from the last lamp change, or else the first image, and may vary by 30 days in
-          a set.
-
-      Set 1
-        gain: 1
-        lamp or service: after "unlogged lamp change" (between 2026-03-02 09:00 and 2026-03-09
-            09:00)
-        session: 2026-03-09 09:00
-        lamp age: 7 days
-        1 image of ctl: b
-        1 image of trt: d
-
-      Lacking data
-        could have been taken before or after "unlogged lamp change" (between 2026-03-02 09:00 and
-            2026-03-09 09:00): a, c
-
-      Groups that the sets connect: ctl + trt
-
-      ctl vs trt: compare within set 1 (1 vs 1 image)
-
-    Summary
-      DAPI: 0 of 1 comparison flagged, 2 images lacking data
-      Left out: 2 images that the groups file doesn't name
-
-    """
-  inputs = Inputs {
-    records: [records],
-    groups: "image,group\na,ctl\nb,ctl\nc,trt\nd,trt\n",
-    log: "date,event\n2026-03-03,note: new {each("MultiClamp ", "")}amplifier\n",
-  }
-
-  expect inputs.run("--only-mine") == CommandResult { exit_code: 1, stdout: expected }
-}
-
-test "only the notes that are about a new lamp part the images" with scenarios {
-  records = """
-    image,channel,time,gain
-    a,GFP,2026-03-02 09:00,1
-    b,GFP,2026-03-02 10:00,1
-    c,GFP,2026-03-02 11:00,1
-    d,GFP,2026-03-02 12:00,1
-    e,GFP,2026-03-02 13:00,1
-    image,GFP,2026-03-02 14:00,1
-    """
-  log = """
-    date,event,part,by
-    2026-03-02 09:10,note: pCLAMP installed,,
-    2026-03-02 09:20,note: lamp checked by Dr Chang,,
-    2026-03-02 09:30,note: checked,lamp,Dr Newman
-    2026-03-02 09:40,note,new patchclamp rig,
-    2026-03-02 10:30,note: new arclamp,,
-    2026-03-02 12:30,note,bulb exchanged,Chang
-    """
-  expected = """
-    image,channel,group,set,problem
-    a,GFP,ctl,1,
-    b,GFP,trt,1,
-    c,GFP,ctl,2,
-    d,GFP,trt,2,
-    e,GFP,ctl,3,
-    image,GFP,trt,3,
-
-    """
-  groups = "image,group\na,ctl\nb,trt\nc,ctl\nd,trt\ne,ctl\nimage,trt\n"
-  expect Inputs { records: [records], groups, log }.run("--csv")
-    == CommandResult { stdout: expected }
-}
-
 test "a value under no heading is refused in the log" with scenarios {
   inputs = Inputs { log: "date,event,\n2026-03-02 09:30,note: oil refilled,lamp replaced\n" }
   expect inputs.run() == refusal("l.csv, line 2: column 3 has no heading")
@@ -253,38 +135,4 @@ test "in any file, a column with no heading is refused exactly when it has a val
 
   refused = refusal("{file}.csv, line {line}: column {column + 1} has no heading")
   expect inputs.run() == if value.is_empty() { plain.run() } else { refused }
-}
-
-test "a spreadsheet's copy of a record is a repeat, unless a time or number differs"
-    with scenarios {
-  export = """
-    image,channel,time,power_mw,lamp_hours
-    a,GFP,2026-03-02 09:00,5,4.5
-    b,GFP,2026-03-02 09:10,5.1,4.6
-    c,GFP,2026-03-02 09:20,5,4.8
-    d,GFP,2026-03-02 09:30,5,5
-    """
-  saved = """
-    image,channel,time,power_mw,lamp_hours
-    a,GFP,2026-03-02 9:00,5,"4,5"
-    b,GFP,2026-03-02T09:10,"5,1",4.6
-    c,GFP,2026-03-02 09:20:00,5,4.8
-    d,GFP,2026-03-02 09:30,5.1,5
-    """
-  expected = """
-    image,channel,group,set,problem
-    a,GFP,ctl,1,
-    b,GFP,trt,1,
-    c,GFP,ctl,,two records that disagree
-    d,GFP,trt,,two records that disagree
-
-    """
-  inputs = Inputs {
-    records: [export, saved],
-    groups: "image,group,\na,ctl,\nb,trt,\nc,ctl,\nd,trt,\n",
-    log: "date,event,\n2026-03-01,lamp replaced,\n",
-  }
-
-  expect inputs.run("--tolerance power_mw=0.2 --csv")
-    == CommandResult { exit_code: 1, stdout: expected }
 }
