@@ -1,5 +1,4 @@
-import ./helpers { sets_of, shot_with }
-import ./sets { Tolerance }
+import ./helpers { sets_of, shot_with, usual }
 
 const doses: List<Text> = ["control", "low", "high", "never imaged"]
 
@@ -13,9 +12,7 @@ fn chain() -> List<ImageSet> {
   ])
 }
 
-fn untracked() -> Tracker {
-  Tracker([], [], Tolerance { lamp_age: 0s, splits_sessions: false })
-}
+fn untracked() -> Tracker { Tracker([], [], usual) }
 
 test "a chain of sets connects groups, but is no basis for comparing its ends" {
   expect compare_all(chain(), doses[..3], none, untracked()) == [

@@ -4,10 +4,17 @@ import ./channel { Shot }
 import ./experiment { Experiment }
 import ./groups
 import ./records
+import ./repeats
 import ./service
 import ./sets { ImageSet, Tolerance }
 import ./sheet { Sheet }
 import ./span { Span }
+
+// Small ranges, so that drawn values often meet.
+pub type Few = Int where 0 <= it <= 2
+pub type Either = Int where 0 <= it <= 1
+
+pub const usual = Tolerance { lamp_age: 50h, splits_sessions: false }
 
 pub fn at(text: Str) -> Span { span.parse(text) else panic("the test's time is valid") }
 
@@ -18,7 +25,7 @@ pub fn experiment_of(table_text: Str, events: Str = "") -> Experiment {
   source = sheet_of(table_text)
   log = service.read(sheet_of("date,event\n{events}"))
   Experiment(
-    records.read([source], []),
+    repeats.counted_once(records.read([source], []), []),
     records.setting_columns([source], []),
     groups.read(source),
     log,
@@ -48,12 +55,10 @@ pub fn measured(image: Str, settings: [Text], hours: Int = 0, group: Str = "x") 
 pub fn tolerating(options: [Text], shots: [Shot]) -> Tolerance {
   names: List<Text> = ["a", "b", "c"]
   scales = sets.scales_for(shots, names, allowances.read(options, names, []))
-  Tolerance { lamp_age: 50h, splits_sessions: false, scales }
+  Tolerance { ..usual, scales }
 }
 
-pub fn sets_of(shots: [Shot]) -> List<ImageSet> {
-  sets.divide(shots, Tolerance { lamp_age: 50h, splits_sessions: false })
-}
+pub fn sets_of(shots: [Shot]) -> List<ImageSet> { sets.divide(shots, usual) }
 
 // Times of day to mix: of each length, and at both ends of the day. `from` and `to` are the seconds
 // since midnight that one stands for, so that a test can put times in order by itself.

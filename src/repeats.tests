@@ -1,4 +1,4 @@
-import ./helpers { sheet_of }
+import ./helpers { Few, sheet_of }
 
 // Only power has a tolerance.
 fn count(rows: [Text]) -> Int {
@@ -70,8 +70,6 @@ test "any other value agrees only if it matches" {
   expect_meanings(6, [["1"], ["1.0"], ["01"]])
   expect_meanings(each(0, 1), [["1"], ["01"], ["b"]])
 }
-
-type Few = Int where 0 <= it <= 2
 
 test "each different record is kept once, in whatever order they come" (
   rows: List<(Few, Few, Bool)>,

@@ -1,6 +1,4 @@
-import ./helpers { measured, shot_with, tolerating }
-
-const usual = Tolerance { lamp_age: 50h, splits_sessions: false }
+import ./helpers { Either, measured, shot_with, tolerating, usual }
 
 fn names(shots: [Shot], tolerance: Tolerance = usual) -> List<Text> {
   divide(shots, tolerance).map(set => set.shots.map(shot => shot.image).join(" "))
@@ -70,10 +68,9 @@ test "two pieces are joined if a cut by lamp age lets them be one, and keep the 
 
 expect divide([], usual).is_empty()
 
-type Few = Int where 0 <= it <= 1
 type Age = Int where 0 <= it <= 160
 
-test "no two sets could have been one" (drawn: List<(Few, Few, Age)>, splits_sessions: Bool) {
+test "no two sets could have been one" (drawn: List<(Either, Either, Age)>, splits_sessions: Bool) {
   shots = drawn.map(((gain, period, hours)) => shot_with("a", "x", gain, hours, period))
   sets = divide(shots, Tolerance { ..usual, splits_sessions })
   for index, first in sets {

@@ -1,6 +1,4 @@
-import ./helpers { measured, shot_with, tolerating }
-
-const usual = Tolerance { lamp_age: 50h, splits_sessions: false }
+import ./helpers { measured, shot_with, tolerating, usual }
 
 fn extent(factor: Factor, first: [Shot], second: [Shot]) -> Extent? {
   Tracker(first + second, [factor], usual).between("x", "y").first()?.extent

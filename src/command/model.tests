@@ -1,8 +1,8 @@
 // Compares the whole command with a slow model of the rules in README.md and NOTES.md, which calls
 // none of the program's code. Times are in seconds.
 import server/scenarios
-import ../helpers { When }
-import ./plans { Few, Plan }
+import ../helpers { Few, When }
+import ./plans { Plan }
 
 data Event { from: Int, to: Int, is_lamp: Bool, shown_by: Drop? = none }
 

@@ -1,9 +1,6 @@
 // Small experiments for the generator to draw, and the files and options that stand for them.
-import ../helpers { When }
+import ../helpers { Either, Few, When }
 import ./harness { Inputs }
-
-pub type Few = Int where 0 <= it <= 2
-type Either = Int where 0 <= it <= 1
 
 // Where a day and a minute share an end, the rules don't say which of them a change is placed by.
 // findings.tests tries those times.
