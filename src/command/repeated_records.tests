@@ -93,3 +93,28 @@ test "giving records again, written in other ways, changes nothing that's printe
     expect repeated.run(options) == once
   }
 }
+
+test "a counter may be repeated as 1e2 or 0101, but a gain of 01 isn't 1" with scenarios {
+  records = """
+    image,channel,time,gain,lamp_hours
+    a,GFP,2026-03-02 09:00,1,100
+    b,GFP,2026-03-02 09:10,1,100.5
+    c,GFP,2026-03-02 09:20,1,101
+    d,GFP,2026-03-02 09:30,1,101
+    a,GFP,2026-03-02 09:00,1,1e2
+    b,GFP,2026-03-02 09:10,1,+100.5
+    c,GFP,2026-03-02 09:20,1.0,0101
+    d,GFP,2026-03-02 09:30,01,101
+    """
+  expected = """
+    image,channel,group,set,problem
+    a,GFP,ctl,1,
+    b,GFP,trt,1,
+    c,GFP,ctl,1,
+    d,GFP,trt,,two records that disagree
+
+    """
+  groups = "image,group\na,ctl\nb,trt\nc,ctl\nd,trt\n"
+  result = Inputs { records: [records], groups }.run("--csv")
+  expect result == CommandResult { exit_code: 1, stdout: expected }
+}

@@ -1,6 +1,6 @@
 // What the report says of sets, strays, images that lack data and comparisons.
 import server/scenarios { CommandResult }
-import ./harness { fair, refusal, with_groups }
+import ./harness { Inputs, fair, refusal, with_groups }
 
 test "a fair experiment gets no warning" with scenarios {
   expected = """
@@ -107,4 +107,172 @@ test "a setting that's blank throughout a channel is named" with scenarios {
   expect given.run().exit_code == 0
   expect given.run().stdout.contains("  Never recorded here, so not compared: laser\n")
   expect not given.run("--ignore laser").stdout.contains("laser")
+}
+
+test "a stray is said to differ in lamp age, but not in a session that divides no sets"
+    with scenarios {
+  records = """
+    image,channel,time,gain,lamp_hours
+    a,GFP,2026-03-02 09:00,1,100
+    b,GFP,2026-03-04 09:00,1,110
+    c,GFP,2026-03-04 09:10,1,110
+    d,GFP,2026-03-09 09:00,1,120.5
+    """
+  expected = """
+    Channel GFP
+      Lamp age is read from the counter, and may vary by 10 hours in a set.
+
+      Set 1
+        gain: 1
+        lamp or service: none logged
+        session: 2026-03-02 09:00 (1 image), 2026-03-04 09:00 (2 images)
+        lamp age: 100 to 110 hours
+        2 images of ctl: a, c
+        1 image of trt: b
+
+      Set 2
+        gain: 1
+        lamp or service: none logged
+        session: 2026-03-09 09:00
+        lamp age: 120.5 hours
+        1 image of trt: d
+
+      Stray images
+        d (trt): in set 2, apart from set 1
+          lamp age: 120.5 hours vs 100 to 110 hours
+
+      Groups that the sets connect: ctl + trt
+
+      ctl vs trt: compare within set 1 (2 vs 1 image)
+        session partly tracks the treatment
+          ctl: 2026-03-02 09:00 (1 image), 2026-03-04 09:00 (1 image)
+          trt: 2026-03-04 09:00 (1 image), 2026-03-09 09:00 (1 image)
+        lamp age partly tracks the treatment
+          ctl: 100 to 110 hours
+          trt: 110 to 120.5 hours
+
+    Summary
+      GFP: 0 of 1 comparison flagged, 1 stray image; groups differ in session, lamp age
+
+    """
+  groups = "image,group\na,ctl\nb,trt\nc,ctl\nd,trt\n"
+  result = Inputs { records: [records], groups }.run("--lamp-hours 10")
+  expect result == CommandResult { exit_code: 1, stdout: expected }
+}
+
+test "groups that only a third one connects have no fair basis" with scenarios {
+  records = """
+    image,channel,time,gain,lamp_hours
+    a,GFP,2026-03-02 09:00,1,100
+    b,GFP,2026-03-02 09:10,1,100
+    c,GFP,2026-03-02 09:20,2,100
+    d,GFP,2026-03-02 09:30,2,100
+    """
+  expected = """
+    Channel GFP
+      Lamp age is read from the counter, and may vary by 50 hours in a set.
+
+      Set 1
+        gain: 1
+        lamp or service: none logged
+        session: 2026-03-02 09:00
+        lamp age: 100 hours
+        1 image of ctl: a
+        1 image of low: b
+
+      Set 2
+        gain: 2
+        lamp or service: none logged
+        session: 2026-03-02 09:00
+        lamp age: 100 hours
+        1 image of low: c
+        1 image of high: d
+
+      Groups that the sets connect: ctl + low + high
+
+      ctl vs low: compare within set 1 (1 vs 1 image)
+        gain partly tracks the treatment
+          ctl: 1
+          low: 1 (1 image), 2 (1 image)
+
+      ctl vs high: NO FAIR BASIS, since no set contains both groups
+        They're connected only through other groups.
+        gain tracks the treatment
+          ctl: 1
+          high: 2
+
+    Summary
+      GFP: 1 of 2 comparisons flagged; groups differ in gain
+
+    """
+  groups = "image,group\na,ctl\nb,low\nc,low\nd,high\n"
+  result = Inputs { records: [records], groups }.run("--control ctl")
+  expect result == CommandResult { exit_code: 1, stdout: expected }
+}
+
+test "a stray is shown with each setting that sets it apart" with scenarios {
+  records = """
+    image,channel,time,gain,zoom,lamp_hours
+    a,GFP,2026-03-02 09:00,1,1,100
+    b,GFP,2026-03-02 09:10,1,2,100
+    c,GFP,2026-03-02 09:20,2,2,100
+    d,GFP,2026-03-02 09:30,2,1,100
+    """
+  expected = """
+    Channel GFP
+      Lamp age is read from the counter, and may vary by 50 hours in a set.
+
+      Set 1
+        gain: 1
+        zoom: 1
+        lamp or service: none logged
+        session: 2026-03-02 09:00
+        lamp age: 100 hours
+        1 image of ctl: a
+
+      Set 2
+        gain: 1
+        zoom: 2
+        lamp or service: none logged
+        session: 2026-03-02 09:00
+        lamp age: 100 hours
+        1 image of trt: b
+
+      Set 3
+        gain: 2
+        zoom: 2
+        lamp or service: none logged
+        session: 2026-03-02 09:00
+        lamp age: 100 hours
+        1 image of ctl: c
+
+      Set 4
+        gain: 2
+        zoom: 1
+        lamp or service: none logged
+        session: 2026-03-02 09:00
+        lamp age: 100 hours
+        1 image of trt: d
+
+      Stray images
+        c (ctl): in set 3, apart from set 1
+          gain: 2 vs 1
+          zoom: 2 vs 1
+        d (trt): in set 4, apart from set 2
+          gain: 2 vs 1
+          zoom: 1 vs 2
+
+      Groups that the sets connect: ctl | trt
+
+      ctl vs trt: NO FAIR BASIS, since no set contains both groups
+        Their main sets are set 1 and set 2, which differ in
+          zoom: 1 vs 2
+
+    Summary
+      GFP: 1 of 1 comparison flagged, 2 stray images
+
+    """
+  groups = "image,group\na,ctl\nb,trt\nc,ctl\nd,trt\n"
+  result = Inputs { records: [records], groups }.run()
+  expect result == CommandResult { exit_code: 1, stdout: expected }
 }

@@ -288,3 +288,48 @@ test "a mistake in a tolerance names the column" with scenarios {
   )
   expect problem_with(options).starts_with("power_mw {problem}")
 }
+
+test "05, -0 and a decimal comma only match other spellings under a tolerance" with scenarios {
+  records = """
+    image;channel;time;gain;power
+    a;GFP;2026-03-02 09:00;5;
+    b;GFP;2026-03-02 09:01;5.0;
+    c;GFP;2026-03-02 09:02;05;
+    d;GFP;2026-03-02 09:03;.5;
+    e;GFP;2026-03-02 09:04;0.50;
+    f;GFP;2026-03-02 09:05;0,5;
+    g;GFP;2026-03-02 09:06;0;
+    h;GFP;2026-03-02 09:07;-0.0;
+    a;DAPI;2026-03-02 09:00;;5
+    b;DAPI;2026-03-02 09:01;;5.0
+    c;DAPI;2026-03-02 09:02;;05
+    d;DAPI;2026-03-02 09:03;;.5
+    e;DAPI;2026-03-02 09:04;;0.50
+    f;DAPI;2026-03-02 09:05;;0,5
+    g;DAPI;2026-03-02 09:06;;0
+    h;DAPI;2026-03-02 09:07;;-0.0
+    """
+  expected = """
+    image,channel,group,set,problem
+    a,GFP,ctl,1,
+    b,GFP,trt,1,
+    c,GFP,ctl,2,stray
+    d,GFP,ctl,3,
+    e,GFP,trt,3,
+    f,GFP,trt,4,stray
+    g,GFP,ctl,5,stray
+    h,GFP,trt,6,stray
+    a,DAPI,ctl,1,
+    b,DAPI,trt,1,
+    c,DAPI,ctl,1,
+    d,DAPI,ctl,2,
+    e,DAPI,trt,2,
+    f,DAPI,trt,2,
+    g,DAPI,ctl,3,
+    h,DAPI,trt,3,
+
+    """
+  groups = "image,group\na,ctl\nb,trt\nc,ctl\nd,ctl\ne,trt\nf,trt\ng,ctl\nh,trt\n"
+  result = Inputs { records: [records], groups }.run("--tolerance power=0 --csv")
+  expect result == CommandResult { exit_code: 1, stdout: expected }
+}
