@@ -1,7 +1,7 @@
 // The things other than treatment in which images can differ.
 import ./channel { Columns, Shot }
 import ./service { ServiceLog }
-import ./sets { ImageSet, Tolerance }
+import ./sets { ImageSet, MatchRule }
 
 pub type Factor = setting(index: Size) | service | session | lamp_age
 
@@ -25,17 +25,17 @@ pub fn Factor.name(self, columns: Columns) -> Text {
   }
 }
 
-pub fn Factor.is_alike(self, a: Shot, b: Shot, tolerance: Tolerance) -> Bool {
+pub fn Factor.is_alike(self, a: Shot, b: Shot, rule: MatchRule) -> Bool {
   match self {
     :setting(index) => {
       (ours, theirs) = (a.settings[index], b.settings[index])
-      tolerance.label(index, ours) == tolerance.label(index, theirs)
-        and tolerance.band(index, ours).overlaps(tolerance.band(index, theirs))
+      rule.label(index, ours) == rule.label(index, theirs)
+        and rule.band(index, ours).overlaps(rule.band(index, theirs))
     }
     :service => a.period == b.period
     :session => a.session == b.session
-    :lamp_age => a.lamp_age <= b.lamp_age + tolerance.lamp_age
-      and b.lamp_age <= a.lamp_age + tolerance.lamp_age
+    :lamp_age =>
+      a.lamp_age <= b.lamp_age + rule.lamp_age and b.lamp_age <= a.lamp_age + rule.lamp_age
   }
 }
 
@@ -44,12 +44,12 @@ pub fn dividing(
   first: ImageSet,
   second: ImageSet,
   columns: Columns,
-  tolerance: Tolerance,
+  rule: MatchRule,
 ) -> List<Factor> {
   (ours, theirs) = (first.extremes(), second.extremes())
   all_in(columns).filter(factor => {
-    (factor is not :session or tolerance.splits_sessions)
-      and ours.any(a => theirs.any(b => not factor.is_alike(a, b, tolerance)))
+    (factor is not :session or rule.splits_sessions)
+      and ours.any(a => theirs.any(b => not factor.is_alike(a, b, rule)))
   })
 }
 
@@ -58,17 +58,13 @@ pub fn Factor.values(
   self,
   shots: [Shot],
   columns: Columns,
-  tolerance: Tolerance,
+  rule: MatchRule,
   log: ServiceLog,
 ) -> Text {
   match self {
     :setting(index) => {
       values = shots.map(shot => shot.settings[index])
-      if tolerance.scales.get(index) is some(scale) {
-        scale.describe(values)
-      } else {
-        tally(values)
-      }
+      if rule.scales.get(index) is some(scale) { scale.describe(values) } else { tally(values) }
     }
     :service => tally(shots.map(shot => log.period_name(shot.period)))
     :session => tally(shots.map(shot => shot.session))

@@ -5,7 +5,7 @@ import ./comparisons { Comparison }
 import ./experiment { Experiment }
 import ./factors
 import ./rules
-import ./sets { AgeSpread, ImageSet, Tolerance }
+import ./sets { AgeSpread, ImageSet, MatchRule }
 import ./strays { Strays }
 import ./tracking { Tracker }
 
@@ -21,7 +21,7 @@ pub data Criteria {
 pub data Findings {
   channel: Text,
   columns: Columns,
-  tolerance: Tolerance,
+  match_rule: MatchRule,
   allowances: List<Allowance>,  // those that apply here, in the order given
   sets: List<ImageSet>,
   lacking: List<Lacking>,
@@ -76,19 +76,19 @@ fn check_channel(study: Experiment, name: Str, criteria: Criteria) -> Findings {
   claim rules.no_sets_could_be_one(result, study)
 
   Channel { columns, shots, lacking, .. } = Channel.of(study, name)
-  tolerance = Tolerance {
+  match_rule = MatchRule {
     lamp_age: if columns.has_lamp_counter { criteria.lamp_hours } else { criteria.lamp_days },
     splits_sessions: criteria.splits_sessions,
     scales: sets.scales_for(shots, columns.settings, criteria.allowances),
   }
 
-  image_sets = sets.divide(shots, tolerance)
-  tracker = Tracker(shots, factors.all_in(columns), tolerance)
+  image_sets = sets.divide(shots, match_rule)
+  tracker = Tracker(shots, factors.all_in(columns), match_rule)
   allowances = criteria.allowances.filter(each => columns.settings.has(each.column))
   found = Findings {
     channel: name,
     columns,
-    tolerance,
+    match_rule,
     allowances,
     sets: image_sets,
     lacking,

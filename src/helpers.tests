@@ -6,7 +6,7 @@ import ./groups
 import ./records
 import ./repeats
 import ./service
-import ./sets { ImageSet, Tolerance }
+import ./sets { ImageSet, MatchRule }
 import ./sheet { Sheet }
 import ./span { Span }
 
@@ -14,7 +14,7 @@ import ./span { Span }
 pub type Few = Int where 0 <= it <= 2
 pub type Either = Int where 0 <= it <= 1
 
-pub const usual = Tolerance { lamp_age: 50h, splits_sessions: false }
+pub const usual = MatchRule { lamp_age: 50h, splits_sessions: false }
 
 pub fn at(text: Str) -> Span { span.parse(text) else panic("the test's time is valid") }
 
@@ -52,10 +52,10 @@ pub fn measured(image: Str, settings: [Text], hours: Int = 0, group: Str = "x") 
 }
 
 // Lets those settings vary as `options` say, such as a=0.2.
-pub fn tolerating(options: [Text], shots: [Shot]) -> Tolerance {
+pub fn tolerating(options: [Text], shots: [Shot]) -> MatchRule {
   names: List<Text> = ["a", "b", "c"]
   scales = sets.scales_for(shots, names, allowances.read(options, names, []))
-  Tolerance { ..usual, scales }
+  MatchRule { ..usual, scales }
 }
 
 pub fn sets_of(shots: [Shot]) -> List<ImageSet> { sets.divide(shots, usual) }

@@ -78,12 +78,12 @@ fn images(count: Int) -> Text { count.with_noun("image", "images") }
 fn set_name(index: Int) -> Text { "set {index + 1}" }
 
 fn values(factor: Factor, shots: [Shot], study: Experiment, found: Findings) -> Text {
-  factor.values(shots, found.columns, found.tolerance, study.log)
+  factor.values(shots, found.columns, found.match_rule, study.log)
 }
 
 fn Page.sets(edit self, study: Experiment, found: Findings) {
   columns = found.columns
-  limit = "{factors.age_number(found.tolerance.lamp_age, columns)} {factors.age_unit(columns)}"
+  limit = "{factors.age_number(found.match_rule.lamp_age, columns)} {factors.age_unit(columns)}"
   source = if columns.has_lamp_counter {
     "is read from the counter"
   } else {
@@ -145,7 +145,7 @@ fn Page.differences(
   found: Findings,
 ) {
   (ours, theirs) = (found.sets[first], found.sets[second])
-  for factor in factors.dividing(ours, theirs, found.columns, found.tolerance) {
+  for factor in factors.dividing(ours, theirs, found.columns, found.match_rule) {
     left = values(factor, ours.extremes(), study, found)
     right = values(factor, theirs.extremes(), study, found)
     @line(depth, "{factor.name(found.columns)}: {left} vs {right}")

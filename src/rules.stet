@@ -7,7 +7,7 @@ import ./experiment { Experiment, has_the_images_asked_for }
 import ./factors { Factor }
 import ./findings { Criteria, Findings }
 import ./service { Event }
-import ./sets { ImageSet, Tolerance, are_comparable, could_be_one, times_placed }
+import ./sets { ImageSet, MatchRule, are_comparable, could_be_one, times_placed }
 import ./span
 import ./tracking { are_apart, tracks_wholly }
 
@@ -87,7 +87,7 @@ pub spec fn points_to_fair_sets(found: Findings) -> Bool {
 
 // Rule 4: every two images in a set match in each setting, and have lamp ages within the limit.
 pub spec fn sets_are_comparable(found: Findings) -> Bool {
-  every set in found.sets, a in set.shots, b in set.shots { are_comparable(a, b, found.tolerance) }
+  every set in found.sets, a in set.shots, b in set.shots { are_comparable(a, b, found.match_rule) }
 }
 
 // What's compared is all that was recorded, and each image's values are those of its own records.
@@ -99,11 +99,11 @@ pub spec fn is_true_to_the_records(found: Findings, study: Experiment) -> Bool {
 }
 
 pub spec fn follows_criteria(found: Findings, criteria: Criteria) -> Bool {
-  found.tolerance.splits_sessions == criteria.splits_sessions
-    and found.tolerance.lamp_age
+  found.match_rule.splits_sessions == criteria.splits_sessions
+    and found.match_rule.lamp_age
       == if found.columns.has_lamp_counter { criteria.lamp_hours } else { criteria.lamp_days }
     and every index, name in found.columns.settings {
-      found.tolerance.scales.get(index)?.allowance
+      found.match_rule.scales.get(index)?.allowance
         == criteria.allowances.first_where(each => each.column == name)
     }
 }
@@ -115,7 +115,7 @@ pub spec fn names_what_parts_the_groups(found: Findings) -> Bool {
   every each in found.comparisons, factor: Factor {
     tracks_wholly(each.tracked, factor)
       == (factor.is_in(found.columns)
-        and are_apart(placed, each.first, each.second, factor, found.tolerance))
+        and are_apart(placed, each.first, each.second, factor, found.match_rule))
   }
 }
 
@@ -133,7 +133,7 @@ pub spec fn has_nothing_to_warn_of(channels: [Findings]) -> Bool {
 spec fn could_share_a_set(a: Shot, b: Shot, found: Findings, study: Experiment) -> Bool {
   opaque
   (every event in study.log.events { are_on_one_side(a, b, event) })
-    and are_comparable(a, Shot { ..b, period: a.period }, found.tolerance)
+    and are_comparable(a, Shot { ..b, period: a.period }, found.match_rule)
 }
 
 // Rule 7: no two sets could be joined into one.
@@ -164,7 +164,7 @@ spec fn is_in_its_period(shot: Shot, study: Experiment) -> Bool {
 pub proof fn periods_stand_for_events(found: Findings, study: Experiment) {
   require every set in found.sets, shot in set.shots { is_in_its_period(shot, study) }
   require every j in 0..found.sets.size, i in 0..j {
-    not could_be_one(found.sets[i], found.sets[j], found.tolerance)
+    not could_be_one(found.sets[i], found.sets[j], found.match_rule)
   }
 
   claim no_sets_could_be_one(found, study)
@@ -181,14 +181,14 @@ pub proof fn periods_stand_for_events(found: Findings, study: Experiment) {
 proof fn are_kept_apart(first: ImageSet, second: ImageSet, found: Findings, study: Experiment) {
   require every shot in first.shots { is_in_its_period(shot, study) }
   require every shot in second.shots { is_in_its_period(shot, study) }
-  require not could_be_one(first, second, found.tolerance)
+  require not could_be_one(first, second, found.match_rule)
   claim any a in first.shots, b in second.shots { not could_share_a_set(a, b, found, study) }
 
   a = first.shots.first_where(a => any b in second.shots {
-    not are_comparable(a, b, found.tolerance)
+    not are_comparable(a, b, found.match_rule)
   }) else never
 
-  b = second.shots.first_where(b => not are_comparable(a, b, found.tolerance)) else never
+  b = second.shots.first_where(b => not are_comparable(a, b, found.match_rule)) else never
   if a.period != b.period {
     prove not are_on_one_side(a, b, study.log.events[min(a.period, b.period)])
   }
@@ -225,7 +225,7 @@ pub proof fn sets_stand_for_images(found: Findings, shots: [Shot]) {
   require every each in found.comparisons, factor: Factor {
     tracks_wholly(each.tracked, factor)
       == (factor.is_in(found.columns)
-        and are_apart(shots, each.first, each.second, factor, found.tolerance))
+        and are_apart(shots, each.first, each.second, factor, found.match_rule))
   }
 
   claim names_what_parts_the_groups(found)

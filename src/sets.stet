@@ -8,7 +8,8 @@ import ./scales { Scale, off_scale }
 
 pub type AgeSpread = Duration where it >= 0s
 
-pub data Tolerance {
+// What it takes for two images of a channel to match.
+pub data MatchRule {
   lamp_age: AgeSpread,
   splits_sessions: Bool,
   scales: Map<Int, Scale> = Map(),  // by the position of each setting that may vary
@@ -16,15 +17,15 @@ pub data Tolerance {
 
 // Two values of a setting match if they have the same label, and their bands overlap. A number that
 // may vary has no label, and any other value is its own.
-pub fn Tolerance.label(self, index: Int, value: Str) -> Text {
+pub fn MatchRule.label(self, index: Int, value: Str) -> Text {
   if @scales.get(index) is some(scale) and scale.is_number(value) { "" } else { value }
 }
 
-pub fn Tolerance.band(self, index: Int, value: Str) -> Band {
+pub fn MatchRule.band(self, index: Int, value: Str) -> Band {
   if @scales.get(index) is some(scale) { scale.band(value) } else { off_scale }
 }
 
-pub spec fn Tolerance.lets_match(self, index: Int, a: Text, b: Text) -> Bool {
+pub spec fn MatchRule.lets_match(self, index: Int, a: Text, b: Text) -> Bool {
   if @scales.get(index) is some(scale) { scale.allowance.lets_match(a, b) } else { a == b }
 }
 
@@ -35,7 +36,7 @@ pub spec fn cover(by_position: Map<Int, Scale>, shot: Shot) -> Bool {
   }
 }
 
-pub proof fn Tolerance.bands_stand_for_values(self, a: Shot, b: Shot, index: Int) {
+pub proof fn MatchRule.bands_stand_for_values(self, a: Shot, b: Shot, index: Int) {
   require cover(@scales, a) and cover(@scales, b)
   claim if a.settings.get(index) is some(ours) and b.settings.get(index) is some(theirs) {
     @lets_match(index, ours, theirs)
@@ -44,7 +45,7 @@ pub proof fn Tolerance.bands_stand_for_values(self, a: Shot, b: Shot, index: Int
   }
 }
 
-pub fn Tolerance.age_band(self, shot: Shot) -> Band {
+pub fn MatchRule.age_band(self, shot: Shot) -> Band {
   Band { from: shot.lamp_age.micros(), to: (shot.lamp_age + @lamp_age).micros() }
 }
 
@@ -84,7 +85,7 @@ pub type ImageSet {
     @counts.has(group) == any shot in @shots { shot.group == group }
   }
 
-fn ImageSet.new(take shots: List<Shot>, tolerance: Tolerance) -> ImageSet {
+fn ImageSet.new(take shots: List<Shot>, rule: MatchRule) -> ImageSet {
   proved require shots.size > 0
   claim is_permutation(result.shots, old shots)
 
@@ -92,7 +93,7 @@ fn ImageSet.new(take shots: List<Shot>, tolerance: Tolerance) -> ImageSet {
   var counts = Map<Text, Int>()
   for shot in shots { counts.increment(shot.group) }
 
-  ranges = tolerance.scales.map((setting, scale) => {
+  ranges = rule.scales.map((setting, scale) => {
     values = shots.map(shot => scale.band(shot.settings[setting]))
     Range {
       setting,
@@ -122,26 +123,26 @@ fn ImageSet.begun(self) -> Moment {
   @shots.map(shot => shot.taken.start).min() else panic("no set is empty")
 }
 
-pub spec fn are_comparable(a: Shot, b: Shot, tolerance: Tolerance) -> Bool {
+pub spec fn are_comparable(a: Shot, b: Shot, rule: MatchRule) -> Bool {
   a.settings.size == b.settings.size
-    and (every index, value in a.settings { tolerance.lets_match(index, value, b.settings[index]) })
+    and (every index, value in a.settings { rule.lets_match(index, value, b.settings[index]) })
     and a.period == b.period
-    and a.lamp_age <= b.lamp_age + tolerance.lamp_age
-    and b.lamp_age <= a.lamp_age + tolerance.lamp_age
-    and (not tolerance.splits_sessions or a.session == b.session)
+    and a.lamp_age <= b.lamp_age + rule.lamp_age
+    and b.lamp_age <= a.lamp_age + rule.lamp_age
+    and (not rule.splits_sessions or a.session == b.session)
 }
 
 pub spec fn times_placed(sets: [ImageSet], image: Text) -> Int {
   sets.sum(set => set.shots.count(shot => shot.image == image))
 }
 
-pub spec fn could_be_one(first: ImageSet, second: ImageSet, tolerance: Tolerance) -> Bool {
-  every a in first.shots, b in second.shots { are_comparable(a, b, tolerance) }
+pub spec fn could_be_one(first: ImageSet, second: ImageSet, rule: MatchRule) -> Bool {
+  every a in first.shots, b in second.shots { are_comparable(a, b, rule) }
 }
 
 // The sets are in the order in which they were begun.
-pub fn divide(shots: [Shot], tolerance: Tolerance) -> List<ImageSet> {
-  proved require every shot in shots { cover(tolerance.scales, shot) }
+pub fn divide(shots: [Shot], rule: MatchRule) -> List<ImageSet> {
+  proved require every shot in shots { cover(rule.scales, shot) }
   claim every image: Text {
     times_placed(result, image) == shots.count(shot => shot.image == image)
   }
@@ -156,20 +157,20 @@ pub fn divide(shots: [Shot], tolerance: Tolerance) -> List<ImageSet> {
 
   claim every set in result {
     every a in set.shots {
-      every b in set.shots { are_comparable(a, b, tolerance) }
+      every b in set.shots { are_comparable(a, b, rule) }
     }
   }
 
-  claim every j in 0..result.size, i in 0..j { not could_be_one(result[i], result[j], tolerance) }
+  claim every j in 0..result.size, i in 0..j { not could_be_one(result[i], result[j], rule) }
 
-  kinds = kinds_of(shots, tolerance)
-  regions = regions_of(shots, kinds, tolerance)
-  clusters = packing.pack(regions, preferred_pieces(shots, kinds, tolerance))
-  var sets = sets_at(clusters, shots, tolerance)
+  kinds = kinds_of(shots, rule)
+  regions = regions_of(shots, kinds, rule)
+  clusters = packing.pack(regions, preferred_pieces(shots, kinds, rule))
+  var sets = sets_at(clusters, shots, rule)
   prove every i, first in sets, j, second in sets {
-    could_be_one(first, second, tolerance) == (i == j)
+    could_be_one(first, second, rule) == (i == j)
   } by {
-    regions_stand_for_images(first, second, clusters[i], clusters[j], shots, regions, tolerance)
+    regions_stand_for_images(first, second, clusters[i], clusters[j], shots, regions, rule)
   }
 
   prove every image: Text {
@@ -184,10 +185,10 @@ pub fn divide(shots: [Shot], tolerance: Tolerance) -> List<ImageSet> {
     prove sets.flat_map(set => set.shots).has(shot)
   }
 
-  prove every set in sets { could_be_one(set, set, tolerance) }
+  prove every set in sets { could_be_one(set, set, rule) }
   spec unsorted = sets
   sets.sort_by(set => set.begun())
-  proof permutation_all_pairs(sets, unsorted, (a, b) => not could_be_one(a, b, tolerance))
+  proof permutation_all_pairs(sets, unsorted, (a, b) => not could_be_one(a, b, rule))
   sets
 }
 
@@ -199,14 +200,14 @@ spec fn is_set_at(set: ImageSet, members: [Int], shots: [Shot]) -> Bool {
     }
 }
 
-fn sets_at(clusters: [List<Int>], shots: [Shot], tolerance: Tolerance) -> List<ImageSet> {
+fn sets_at(clusters: [List<Int>], shots: [Shot], rule: MatchRule) -> List<ImageSet> {
   proved require every members in clusters { members.size > 0 }
   proved require is_permutation(clusters.flat_map(members => members), range_list(0, shots.size))
   claim result.size == clusters.size
     and every index, set in result { is_set_at(set, clusters[index], shots) }
   claim is_permutation(result.flat_map(set => set.shots), shots)
 
-  sets = clusters.map(members => ImageSet(members.map(at => shots[at]), tolerance))
+  sets = clusters.map(members => ImageSet(members.map(at => shots[at]), rule))
   prove every index, set in sets {
     is_permutation(set.shots, clusters[index].map(at => shots[at]))
   }
@@ -239,9 +240,9 @@ proof fn counts_add_up(sets: [ImageSet], image: Text) {
     == sets.flat_map(set => set.shots).count(shot => shot.image == image)
 }
 
-spec fn are_regions_of(regions: [Region], shots: [Shot], tolerance: Tolerance) -> Bool {
+spec fn are_regions_of(regions: [Region], shots: [Shot], rule: MatchRule) -> Bool {
   regions.size == shots.size and every i, a in shots, j, b in shots {
-    do_meet(regions[i], regions[j]) == are_comparable(a, b, tolerance)
+    do_meet(regions[i], regions[j]) == are_comparable(a, b, rule)
   }
 }
 
@@ -252,11 +253,11 @@ proof fn regions_stand_for_images(
   theirs: [Int],
   shots: [Shot],
   regions: [Region],
-  tolerance: Tolerance,
+  rule: MatchRule,
 ) {
   require is_set_at(first, ours, shots) and is_set_at(second, theirs, shots)
-  require are_regions_of(regions, shots, tolerance)
-  claim could_be_one(first, second, tolerance) == fit_together(ours, theirs, regions)
+  require are_regions_of(regions, shots, rule)
+  claim could_be_one(first, second, rule) == fit_together(ours, theirs, regions)
 }
 
 // What has to match exactly within a set.
@@ -264,46 +265,42 @@ data Conditions { period: Int, labels: List<Text>, session: Text }
 
 Conditions is Ordered
 
-spec fn Conditions.are_of(self, shot: Shot, tolerance: Tolerance) -> Bool {
+spec fn Conditions.are_of(self, shot: Shot, rule: MatchRule) -> Bool {
   @period == shot.period
-    and @session == (if tolerance.splits_sessions { shot.session } else { "" })
+    and @session == (if rule.splits_sessions { shot.session } else { "" })
     and @labels.size == shot.settings.size
-    and every index, label in @labels { label == tolerance.label(index, shot.settings[index]) }
+    and every index, label in @labels { label == rule.label(index, shot.settings[index]) }
 }
 
-fn Conditions.of(shot: Shot, tolerance: Tolerance) -> Conditions {
-  claim result.are_of(shot, tolerance)
+fn Conditions.of(shot: Shot, rule: MatchRule) -> Conditions {
+  claim result.are_of(shot, rule)
 
   Conditions {
     period: shot.period,
-    labels: List.filled_by(
-      shot.settings.size,
-      index => tolerance.label(index, shot.settings[index]),
-    ),
-    session: if tolerance.splits_sessions { shot.session } else { "" },
+    labels: List.filled_by(shot.settings.size, index => rule.label(index, shot.settings[index])),
+    session: if rule.splits_sessions { shot.session } else { "" },
   }
 }
 
-spec fn are_one_kind(a: Shot, b: Shot, tolerance: Tolerance) -> Bool {
+spec fn are_one_kind(a: Shot, b: Shot, rule: MatchRule) -> Bool {
   a.period == b.period
-    and (not tolerance.splits_sessions or a.session == b.session)
+    and (not rule.splits_sessions or a.session == b.session)
     and a.settings.size == b.settings.size
     and every index, value in a.settings {
-      tolerance.label(index, value) == tolerance.label(index, b.settings[index])
+      rule.label(index, value) == rule.label(index, b.settings[index])
     }
 }
 
-spec fn are_kinds_of(kinds: [Int], shots: [Shot], tolerance: Tolerance) -> Bool {
-  kinds.size == shots.size and every i, a in shots, j, b in shots {
-    (kinds[i] == kinds[j]) == are_one_kind(a, b, tolerance)
-  }
+spec fn are_kinds_of(kinds: [Int], shots: [Shot], rule: MatchRule) -> Bool {
+  kinds.size == shots.size
+    and every i, a in shots, j, b in shots { (kinds[i] == kinds[j]) == are_one_kind(a, b, rule) }
 }
 
 // Numbers each image's exact conditions, in their order.
-fn kinds_of(shots: [Shot], tolerance: Tolerance) -> List<Int> {
-  claim are_kinds_of(result, shots, tolerance)
+fn kinds_of(shots: [Shot], rule: MatchRule) -> List<Int> {
+  claim are_kinds_of(result, shots, rule)
 
-  conditions = shots.map(shot => Conditions.of(shot, tolerance))
+  conditions = shots.map(shot => Conditions.of(shot, rule))
   ranks(conditions)
 }
 
@@ -323,34 +320,34 @@ fn ranks(all: [Conditions]) -> List<Int> {
 }
 
 // The axes are the kind, the lamp age and then each setting that may vary.
-spec fn is_region_of(region: [Band], shot: Shot, kind: Int, tolerance: Tolerance) -> Bool {
-  varying = tolerance.scales.keys()
+spec fn is_region_of(region: [Band], shot: Shot, kind: Int, rule: MatchRule) -> Bool {
+  varying = rule.scales.keys()
   region.size == 2 + varying.size
     and region[0] == Band.at(kind)
-    and region[1] == tolerance.age_band(shot)
+    and region[1] == rule.age_band(shot)
     and every at, index in varying {
-      shot.settings.get(index) is some(value) and region[2 + at] == tolerance.band(index, value)
+      shot.settings.get(index) is some(value) and region[2 + at] == rule.band(index, value)
     }
 }
 
-fn region_of(shot: Shot, kind: Int, tolerance: Tolerance) -> Region {
-  claim is_region_of(result, shot, kind, tolerance)
+fn region_of(shot: Shot, kind: Int, rule: MatchRule) -> Region {
+  claim is_region_of(result, shot, kind, rule)
 
-  varying = tolerance.scales.keys().map(index => tolerance.band(index, shot.settings[index]))
-  [Band.at(kind), tolerance.age_band(shot)] + varying
+  varying = rule.scales.keys().map(index => rule.band(index, shot.settings[index]))
+  [Band.at(kind), rule.age_band(shot)] + varying
 }
 
 // Two images' regions meet exactly when they're comparable.
-fn regions_of(shots: [Shot], kinds: [Int], tolerance: Tolerance) -> List<Region> {
-  proved require are_kinds_of(kinds, shots, tolerance)
-  proved require every shot in shots { cover(tolerance.scales, shot) }
-  claim are_regions_of(result, shots, tolerance)
+fn regions_of(shots: [Shot], kinds: [Int], rule: MatchRule) -> List<Region> {
+  proved require are_kinds_of(kinds, shots, rule)
+  proved require every shot in shots { cover(rule.scales, shot) }
+  claim are_regions_of(result, shots, rule)
 
-  regions = List.filled_by(shots.size, at => region_of(shots[at], kinds[at], tolerance))
+  regions = List.filled_by(shots.size, at => region_of(shots[at], kinds[at], rule))
   prove every i, a in shots, j, b in shots {
-    do_meet(regions[i], regions[j]) == are_comparable(a, b, tolerance)
+    do_meet(regions[i], regions[j]) == are_comparable(a, b, rule)
   } by {
-    meet_if_comparable(a, b, regions[i], regions[j], kinds[i], kinds[j], tolerance)
+    meet_if_comparable(a, b, regions[i], regions[j], kinds[i], kinds[j], rule)
   }
 
   regions
@@ -363,36 +360,34 @@ proof fn meet_if_comparable(
   theirs: [Band],
   our_kind: Int,
   their_kind: Int,
-  tolerance: Tolerance,
+  rule: MatchRule,
 ) {
-  require cover(tolerance.scales, a) and cover(tolerance.scales, b)
-  require is_region_of(ours, a, our_kind, tolerance)
-    and is_region_of(theirs, b, their_kind, tolerance)
-  require (our_kind == their_kind) == are_one_kind(a, b, tolerance)
-  claim do_meet(ours, theirs) == are_comparable(a, b, tolerance)
+  require cover(rule.scales, a) and cover(rule.scales, b)
+  require is_region_of(ours, a, our_kind, rule) and is_region_of(theirs, b, their_kind, rule)
+  require (our_kind == their_kind) == are_one_kind(a, b, rule)
+  claim do_meet(ours, theirs) == are_comparable(a, b, rule)
 
   prove every index, value in a.settings {
     if b.settings.get(index) is some(other) {
-      tolerance.lets_match(index, value, other)
-        == (tolerance.label(index, value) == tolerance.label(index, other)
-          and tolerance.band(index, value).overlaps(tolerance.band(index, other)))
+      rule.lets_match(index, value, other)
+        == (rule.label(index, value) == rule.label(index, other)
+          and rule.band(index, value).overlaps(rule.band(index, other)))
     }
   } by {
-    tolerance.bands_stand_for_values(a, b, index)
+    rule.bands_stand_for_values(a, b, index)
   }
 }
 
 // Cuts by each setting that may vary, and then by lamp age. The settings are taken by name, since
 // their positions depend on the order of the rows.
-fn preferred_pieces(shots: [Shot], kinds: [Int], tolerance: Tolerance) -> List<Int> {
+fn preferred_pieces(shots: [Shot], kinds: [Int], rule: MatchRule) -> List<Int> {
   var so_far = copy kinds
-  for index in tolerance.scales.keys()
-      .sorted_by(index => tolerance.scales[index].allowance.column) {
-    scale = tolerance.scales[index]
+  for index in rule.scales.keys().sorted_by(index => rule.scales[index].allowance.column) {
+    scale = rule.scales[index]
     values = shots.map(shot => scale.band(shot.settings[index]))
     so_far = pieces.cut(so_far, values, (a, b) => scale.gap(a, b), (a, b) => a.is_below(b))
   }
 
-  ages = shots.map(shot => tolerance.age_band(shot))
+  ages = shots.map(shot => rule.age_band(shot))
   pieces.cut(so_far, ages, (low, high) => high.from - low.from, (a, b) => a < b)
 }

@@ -1,7 +1,7 @@
 import ./helpers { Either, measured, shot_with, tolerating, usual }
 
-fn names(shots: [Shot], tolerance: Tolerance = usual) -> List<Text> {
-  divide(shots, tolerance).map(set => set.shots.map(shot => shot.image).join(" "))
+fn names(shots: [Shot], rule: MatchRule = usual) -> List<Text> {
+  divide(shots, rule).map(set => set.shots.map(shot => shot.image).join(" "))
 }
 
 fn aged(hours: [Int]) -> List<Shot> { hours.map(age => shot_with("{age}", "x", hours: age)) }
@@ -28,7 +28,7 @@ test "a drift in lamp age is cut at a wide gap" {
 
 test "sessions divide images only on request" {
   expect names(aged([0, 24])) == ["0 24"]
-  expect names(aged([0, 24]), Tolerance { ..usual, splits_sessions: true }) == ["0", "24"]
+  expect names(aged([0, 24]), MatchRule { ..usual, splits_sessions: true }) == ["0", "24"]
 }
 
 fn cut_by(amount: Str, values: [Text]) -> List<Text> {
@@ -72,7 +72,7 @@ type Age = Int where 0 <= it <= 160
 
 test "no two sets could have been one" (drawn: List<(Either, Either, Age)>, splits_sessions: Bool) {
   shots = drawn.map(((gain, period, hours)) => shot_with("a", "x", gain, hours, period))
-  sets = divide(shots, Tolerance { ..usual, splits_sessions })
+  sets = divide(shots, MatchRule { ..usual, splits_sessions })
   for index, first in sets {
     for second in sets[..index] {
       expect first.shots.any(a => second.shots.any(b => {
@@ -114,7 +114,7 @@ fn drifting_sets(drawn: [Drawn], is_turned: Bool) -> List<List<Int>> {
   }
 
   scales = scales_for(shots, names, allowances.read(options, names, []))
-  found = divide(shots, Tolerance { ..usual, scales })
+  found = divide(shots, MatchRule { ..usual, scales })
   found.map(set => set.shots.filter_map(shot => shot.image.to_int()).sorted()).sorted()
 }
 

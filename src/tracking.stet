@@ -2,20 +2,20 @@
 import ./bands { Band }
 import ./channel { Shot }
 import ./factors { Factor }
-import ./sets { Tolerance, cover }
+import ./sets { MatchRule, cover }
 
 pub type Extent = wholly | partly
 pub data Tracked { factor: Factor, extent: Extent }
 
-pub spec fn have_in_common(a: Shot, b: Shot, factor: Factor, tolerance: Tolerance) -> Bool {
+pub spec fn have_in_common(a: Shot, b: Shot, factor: Factor, rule: MatchRule) -> Bool {
   match factor {
     :setting(index) => a.settings.get(index) is some(ours)
       and b.settings.get(index) is some(theirs)
-      and tolerance.lets_match(index, ours, theirs)
+      and rule.lets_match(index, ours, theirs)
     :service => a.period == b.period
     :session => a.session == b.session
-    :lamp_age => a.lamp_age <= b.lamp_age + tolerance.lamp_age
-      and b.lamp_age <= a.lamp_age + tolerance.lamp_age
+    :lamp_age =>
+      a.lamp_age <= b.lamp_age + rule.lamp_age and b.lamp_age <= a.lamp_age + rule.lamp_age
   }
 }
 
@@ -25,12 +25,12 @@ pub spec fn are_apart(
   first: Text,
   second: Text,
   factor: Factor,
-  tolerance: Tolerance,
+  rule: MatchRule,
 ) -> Bool {
   (any shot in shots { shot.group == first })
     and (any shot in shots { shot.group == second })
     and every a in shots, b in shots {
-      a.group != first or b.group != second or not have_in_common(a, b, factor, tolerance)
+      a.group != first or b.group != second or not have_in_common(a, b, factor, rule)
     }
 }
 
@@ -43,14 +43,14 @@ data Level { label: Text = "", band: Band = Band.at(0) }
 
 Level is Ordered
 
-spec fn is_level_of(level: Level, factor: Factor, shot: Shot, tolerance: Tolerance) -> Bool {
+spec fn is_level_of(level: Level, factor: Factor, shot: Shot, rule: MatchRule) -> Bool {
   match factor {
     :setting(index) => shot.settings.get(index) is some(value)
-      and level.label == tolerance.label(index, value)
-      and level.band == tolerance.band(index, value)
+      and level.label == rule.label(index, value)
+      and level.band == rule.band(index, value)
     :service => level == Level { band: Band.at(shot.period) }
     :session => level == Level { label: shot.session }
-    :lamp_age => level == Level { band: tolerance.age_band(shot) }
+    :lamp_age => level == Level { band: rule.age_band(shot) }
   }
 }
 
@@ -59,15 +59,15 @@ spec fn are_levels_of(
   shots: [Shot],
   group: Text,
   factor: Factor,
-  tolerance: Tolerance,
+  rule: MatchRule,
 ) -> Bool {
   (every level in levels {
     any shot in shots {
-      shot.group == group and is_level_of(level, factor, shot, tolerance)
+      shot.group == group and is_level_of(level, factor, shot, rule)
     }
   })
     and every shot in shots {
-      shot.group != group or any level in levels { is_level_of(level, factor, shot, tolerance) }
+      shot.group != group or any level in levels { is_level_of(level, factor, shot, rule) }
     }
 }
 
@@ -75,17 +75,17 @@ spec fn have_no_match(first: [Level], second: [Level]) -> Bool {
   every a in first, b in second { not a.matches(b) }
 }
 
-fn level_of(factor: Factor, shot: Shot, tolerance: Tolerance) -> Level {
-  claim is_level_of(result, factor, shot, tolerance)
+fn level_of(factor: Factor, shot: Shot, rule: MatchRule) -> Level {
+  claim is_level_of(result, factor, shot, rule)
 
   match factor {
     :setting(index) => {
       value = shot.settings[index]
-      Level { label: tolerance.label(index, value), band: tolerance.band(index, value) }
+      Level { label: rule.label(index, value), band: rule.band(index, value) }
     }
     :service => Level { band: Band.at(shot.period) }
     :session => Level { label: shot.session }
-    :lamp_age => Level { band: tolerance.age_band(shot) }
+    :lamp_age => Level { band: rule.age_band(shot) }
   }
 }
 
@@ -104,11 +104,11 @@ pub spec fn Tracker.parts(self, first: Text, second: Text, factor: Factor) -> Bo
     and have_no_match(ours, theirs)
 }
 
-pub fn Tracker.new(shots: [Shot], all_factors: [Factor], tolerance: Tolerance) -> Tracker {
-  proved require every shot in shots { cover(tolerance.scales, shot) }
+pub fn Tracker.new(shots: [Shot], all_factors: [Factor], rule: MatchRule) -> Tracker {
+  proved require every shot in shots { cover(rule.scales, shot) }
   claim every first: Text, second: Text, factor: Factor {
     result.parts(first, second, factor)
-      == (all_factors.has(factor) and are_apart(shots, first, second, factor, tolerance))
+      == (all_factors.has(factor) and are_apart(shots, first, second, factor, rule))
   }
 
   var levels = Map<(Text, Factor), List<Level>>()
@@ -117,7 +117,7 @@ pub fn Tracker.new(shots: [Shot], all_factors: [Factor], tolerance: Tolerance) -
   for index, group in groups {
     for at, factor in all_factors {
       invariant every key, each in levels {
-        each.size > 0 and each.is_sorted() and are_levels_of(each, shots, key.0, key.1, tolerance)
+        each.size > 0 and each.is_sorted() and are_levels_of(each, shots, key.0, key.1, rule)
       }
 
       invariant every done in groups[..index], each in all_factors { levels.has((done, each)) }
@@ -125,7 +125,7 @@ pub fn Tracker.new(shots: [Shot], all_factors: [Factor], tolerance: Tolerance) -
 
       members = by_group[group]
       prove every shot in members { shots.has(shot) and shot.group == group }
-      found = levels_of(members, factor, tolerance)
+      found = levels_of(members, factor, rule)
       levels[(group, factor)] = found
     }
   }
@@ -134,28 +134,28 @@ pub fn Tracker.new(shots: [Shot], all_factors: [Factor], tolerance: Tolerance) -
   tracker = Tracker { all_factors, levels }
   prove every first: Text, second: Text, factor: Factor {
     tracker.parts(first, second, factor)
-      == (all_factors.has(factor) and are_apart(shots, first, second, factor, tolerance))
+      == (all_factors.has(factor) and are_apart(shots, first, second, factor, rule))
   } by {
     if tracker.levels.get((first, factor)) is some(ours)
         and tracker.levels.get((second, factor)) is some(theirs) {
-      levels_stand_for_images(ours, theirs, shots, first, second, factor, tolerance)
+      levels_stand_for_images(ours, theirs, shots, first, second, factor, rule)
     }
   }
 
   tracker
 }
 
-fn levels_of(members: [Shot], factor: Factor, tolerance: Tolerance) -> List<Level> {
+fn levels_of(members: [Shot], factor: Factor, rule: MatchRule) -> List<Level> {
   claim result.size == members.size and result.is_sorted()
   claim every level in result {
-    any shot in members { is_level_of(level, factor, shot, tolerance) }
+    any shot in members { is_level_of(level, factor, shot, rule) }
   }
 
   claim every shot in members {
-    any level in result { is_level_of(level, factor, shot, tolerance) }
+    any level in result { is_level_of(level, factor, shot, rule) }
   }
 
-  members.map(shot => level_of(factor, shot, tolerance)).sorted()
+  members.map(shot => level_of(factor, shot, rule)).sorted()
 }
 
 proof fn levels_stand_for_images(
@@ -165,19 +165,19 @@ proof fn levels_stand_for_images(
   first: Text,
   second: Text,
   factor: Factor,
-  tolerance: Tolerance,
+  rule: MatchRule,
 ) {
-  require every shot in shots { cover(tolerance.scales, shot) }
-  require ours.size > 0 and are_levels_of(ours, shots, first, factor, tolerance)
-  require theirs.size > 0 and are_levels_of(theirs, shots, second, factor, tolerance)
-  claim have_no_match(ours, theirs) == are_apart(shots, first, second, factor, tolerance)
+  require every shot in shots { cover(rule.scales, shot) }
+  require ours.size > 0 and are_levels_of(ours, shots, first, factor, rule)
+  require theirs.size > 0 and are_levels_of(theirs, shots, second, factor, rule)
+  claim have_no_match(ours, theirs) == are_apart(shots, first, second, factor, rule)
 
   prove every a in shots, b in shots, x in ours, y in theirs {
-    if is_level_of(x, factor, a, tolerance) and is_level_of(y, factor, b, tolerance) {
-      x.matches(y) == have_in_common(a, b, factor, tolerance)
+    if is_level_of(x, factor, a, rule) and is_level_of(y, factor, b, rule) {
+      x.matches(y) == have_in_common(a, b, factor, rule)
     }
   } by {
-    if factor is :setting(index) { tolerance.bands_stand_for_values(a, b, index) }
+    if factor is :setting(index) { rule.bands_stand_for_values(a, b, index) }
   }
 }
 
