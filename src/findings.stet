@@ -1,5 +1,5 @@
 // Runs the whole check on an experiment.
-import ./allowances { Allowance }
+import ./tolerances { Tolerance }
 import ./channel { Channel, Columns, Lacking }
 import ./comparisons { Comparison }
 import ./experiment { Experiment }
@@ -14,7 +14,7 @@ pub data Criteria {
   lamp_days: AgeSpread,   // the same by the calendar, where there's no counter
   splits_sessions: Bool,
   control: Text? = none,             // the group to compare the others with, in place of every pair
-  allowances: List<Allowance> = [],  // for the settings that may vary
+  tolerances: List<Tolerance> = [],  // for the settings that may vary
 }
 
 // What was found in one color channel.
@@ -22,7 +22,7 @@ pub data Findings {
   channel: Text,
   columns: Columns,
   match_rule: MatchRule,
-  allowances: List<Allowance>,  // those that apply here, in the order given
+  tolerances: List<Tolerance>,  // those that apply here, in the order given
   sets: List<ImageSet>,
   lacking: List<Lacking>,
   strays: List<Strays>,
@@ -79,17 +79,17 @@ fn check_channel(study: Experiment, name: Str, criteria: Criteria) -> Findings {
   match_rule = MatchRule {
     lamp_age: if columns.has_lamp_counter { criteria.lamp_hours } else { criteria.lamp_days },
     splits_sessions: criteria.splits_sessions,
-    scales: sets.scales_for(shots, columns.settings, criteria.allowances),
+    scales: sets.scales_for(shots, columns.settings, criteria.tolerances),
   }
 
   image_sets = sets.divide(shots, match_rule)
   tracker = Tracker(shots, factors.all_in(columns), match_rule)
-  allowances = criteria.allowances.filter(each => columns.settings.has(each.column))
+  tolerances = criteria.tolerances.filter(each => columns.settings.has(each.column))
   found = Findings {
     channel: name,
     columns,
     match_rule,
-    allowances,
+    tolerances,
     sets: image_sets,
     lacking,
     strays: strays.find(image_sets),

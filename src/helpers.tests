@@ -1,5 +1,5 @@
 // Shorthand that the tests share.
-import ./allowances
+import ./tolerances
 import ./channel { Shot }
 import ./experiment { Experiment }
 import ./groups
@@ -54,7 +54,7 @@ pub fn measured(image: Str, settings: [Text], hours: Int = 0, group: Str = "x") 
 // Lets those settings vary as `options` say, such as a=0.2.
 pub fn tolerating(options: [Text], shots: [Shot]) -> MatchRule {
   names: List<Text> = ["a", "b", "c"]
-  scales = sets.scales_for(shots, names, allowances.read(options, names, []))
+  scales = sets.scales_for(shots, names, tolerances.read(options, names, []))
   MatchRule { ..usual, scales }
 }
 

@@ -4,7 +4,7 @@
 import cli
 import io
 import system
-import ./allowances
+import ./tolerances
 import ./experiment { Experiment }
 import ./findings { Criteria, Findings }
 import ./groups
@@ -63,7 +63,7 @@ fn read_experiment(options: Options) -> Experiment {
   }
 
   sheets = options.records.map(file => read_sheet(file))
-  measured = options.tolerance.map(option => allowances.column_of(option))
+  measured = options.tolerance.map(option => tolerances.column_of(option))
   Experiment(
     repeats.counted_once(records.read(sheets, options.ignore), measured),
     records.setting_columns(sheets, options.ignore),
@@ -95,10 +95,10 @@ fn main() -> u8 {
   claim before findings.check(checked, asked) {
     (last read_experiment returned read and identical(read, checked))
       and (last cli.read<Options> returned given and are_asked_for(asked, given))
-      and (last allowances.read returned allowed and identical(allowed, asked.allowances))
+      and (last tolerances.read returned allowed and identical(allowed, asked.tolerances))
   }
 
-  claim before allowances.read(typed, _, _) {
+  claim before tolerances.read(typed, _, _) {
     last cli.read<Options> returned given and typed == given.tolerance
   }
 
@@ -132,7 +132,7 @@ fn main() -> u8 {
 
   options = cli.read<Options>("scopecheck", reject_repeats: true) catch e { return cli.report(e) }
   study = read_experiment(options) catch e { return report_error(2, e.message) }
-  allowed = allowances.read(options.tolerance, study.setting_columns, options.ignore) catch e {
+  allowed = tolerances.read(options.tolerance, study.setting_columns, options.ignore) catch e {
     return report_error(2, e.message)
   }
 
@@ -141,7 +141,7 @@ fn main() -> u8 {
     lamp_days: options.lamp_days * 24h,
     splits_sessions: options.split_sessions,
     control: options.control,
-    allowances: allowed,
+    tolerances: allowed,
   }
 
   channels = findings.check(study, criteria)

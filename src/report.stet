@@ -91,7 +91,7 @@ fn Page.sets(edit self, study: Experiment, found: Findings) {
   }
 
   @line(1, "Lamp age {source}, and may vary by {limit} in a set.")
-  for each in found.allowances {
+  for each in found.tolerances {
     @line(1, "{each.column} may vary by {each.as_typed} in a set.")
   }
 

@@ -103,8 +103,8 @@ pub spec fn follows_criteria(found: Findings, criteria: Criteria) -> Bool {
     and found.match_rule.lamp_age
       == if found.columns.has_lamp_counter { criteria.lamp_hours } else { criteria.lamp_days }
     and every index, name in found.columns.settings {
-      found.match_rule.scales.get(index)?.allowance
-        == criteria.allowances.first_where(each => each.column == name)
+      found.match_rule.scales.get(index)?.tolerance
+        == criteria.tolerances.first_where(each => each.column == name)
     }
 }
 

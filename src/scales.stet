@@ -1,5 +1,5 @@
 // Puts in order the numbers that a channel has for a setting with a tolerance.
-import ./allowances { Allowance }
+import ./tolerances { Tolerance }
 import ./bands { Band }
 import ./numbers { Number, is_less }
 
@@ -8,13 +8,13 @@ pub const off_scale = Band.at(-1)
 
 // A band's ends are positions in `ascending`.
 pub type Scale {
-  pub readonly allowance: Allowance,
+  pub readonly tolerance: Tolerance,
   ascending: List<Number>,
   bands: Map<Text, Band>,  // by the value as it's written
 }
   claim every value, band in @bands { numbers.in_cell(value) is not none and band.from >= 0 }
   claim every a, ours in @bands, b, theirs in @bands {
-    ours.overlaps(theirs) == @allowance.lets_match(a, b)
+    ours.overlaps(theirs) == @tolerance.lets_match(a, b)
   }
 
 // Whether the scale has the value, if that's a number.
@@ -22,8 +22,8 @@ pub spec fn Scale.covers(self, value: Text) -> Bool {
   @bands.has(value) or numbers.in_cell(value) is none
 }
 
-pub fn Scale.new(values: [Text], allowance: Allowance) -> Scale {
-  claim result.allowance == allowance
+pub fn Scale.new(values: [Text], tolerance: Tolerance) -> Scale {
+  claim result.tolerance == tolerance
   claim every value in values { result.covers(value) }
 
   var found = Map<Text, Number>()
@@ -38,19 +38,19 @@ pub fn Scale.new(values: [Text], allowance: Allowance) -> Scale {
   var bands = Map<Text, Band>()
   for value, number in found {
     invariant every done, band in bands {
-      found.has(done) and is_band_of(band, found[done], ascending, allowance)
+      found.has(done) and is_band_of(band, found[done], ascending, tolerance)
     }
 
-    bands[value] = band_of(number, ascending, allowance)
+    bands[value] = band_of(number, ascending, tolerance)
   }
 
   prove every a, ours in bands, b, theirs in bands {
-    (ours.from <= theirs.to) == allowance.reaches(found[b], found[a])
+    (ours.from <= theirs.to) == tolerance.reaches(found[b], found[a])
   } by {
-    starts_within_reach(ours, theirs, found[a], found[b], ascending, allowance)
+    starts_within_reach(ours, theirs, found[a], found[b], ascending, tolerance)
   }
 
-  Scale { allowance, ascending, bands }
+  Scale { tolerance, ascending, bands }
 }
 
 spec fn is_ascending(all: [Number]) -> Bool {
@@ -73,23 +73,23 @@ fn in_order(take all: List<Number>) -> List<Number> {
 
 // The band starts after the lower numbers. It reaches a position exactly when `number` reaches
 // every number that's equal to the one there.
-spec fn is_band_of(band: Band, number: Number, ascending: [Number], allowance: Allowance) -> Bool {
+spec fn is_band_of(band: Band, number: Number, ascending: [Number], tolerance: Tolerance) -> Bool {
   0 <= band.from
     and (every at, other in ascending { (at < band.from) == is_less(other, number) })
     and every other in ascending, start in 0..ascending.size {
       if not is_less(ascending[start], other) and not is_less(other, ascending[start]) {
-        (start <= band.to) == allowance.reaches(number, other)
+        (start <= band.to) == tolerance.reaches(number, other)
       } else {
         true
       }
     }
 }
 
-fn band_of(number: Number, ascending: [Number], allowance: Allowance) -> Band {
+fn band_of(number: Number, ascending: [Number], tolerance: Tolerance) -> Band {
   proved require is_ascending(ascending)
-  claim is_band_of(result, number, ascending, allowance)
+  claim is_band_of(result, number, ascending, tolerance)
 
-  reach = allowance.reach(number)
+  reach = tolerance.reach(number)
   Band {
     from: count_below(ascending, number, with_equals: false),
     to: count_below(ascending, reach, with_equals: true) - 1,
@@ -128,11 +128,11 @@ proof fn starts_within_reach(
   a: Number,
   b: Number,
   ascending: [Number],
-  allowance: Allowance,
+  tolerance: Tolerance,
 ) {
   require is_ascending(ascending) and ascending.has(a)
-  require is_band_of(ours, a, ascending, allowance) and is_band_of(theirs, b, ascending, allowance)
-  claim (ours.from <= theirs.to) == allowance.reaches(b, a)
+  require is_band_of(ours, a, ascending, tolerance) and is_band_of(theirs, b, ascending, tolerance)
+  claim (ours.from <= theirs.to) == tolerance.reaches(b, a)
 
   numbers.are_in_order()
 }

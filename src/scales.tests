@@ -1,5 +1,5 @@
 fn scale_of(values: [Text], amount: Str) -> Scale {
-  Scale(values, allowances.read(["gain={amount}"], ["gain"], [])[0])
+  Scale(values, tolerances.read(["gain={amount}"], ["gain"], [])[0])
 }
 
 test "a comma is a decimal mark, unless it might separate thousands" {

@@ -1,5 +1,5 @@
 // Divides a channel's images into sets that were taken under comparable conditions.
-import ./allowances { Allowance }
+import ./tolerances { Tolerance }
 import ./bands { Band, Region, do_meet }
 import ./channel { Shot }
 import ./packing { fit_together }
@@ -26,7 +26,7 @@ pub fn MatchRule.band(self, index: Int, value: Str) -> Band {
 }
 
 pub spec fn MatchRule.lets_match(self, index: Int, a: Text, b: Text) -> Bool {
-  if @scales.get(index) is some(scale) { scale.allowance.lets_match(a, b) } else { a == b }
+  if @scales.get(index) is some(scale) { scale.tolerance.lets_match(a, b) } else { a == b }
 }
 
 // Whether the scales were made with this image's values.
@@ -50,21 +50,21 @@ pub fn MatchRule.age_band(self, shot: Shot) -> Band {
 }
 
 // Makes the scales for a channel's images, whose settings are called `names`.
-pub fn scales_for(shots: [Shot], names: [Text], allowed: [Allowance]) -> Map<Int, Scale> {
+pub fn scales_for(shots: [Shot], names: [Text], allowed: [Tolerance]) -> Map<Int, Scale> {
   claim every shot in shots { cover(result, shot) }
   claim every index, name in names {
-    result.get(index)?.allowance == allowed.first_where(each => each.column == name)
+    result.get(index)?.tolerance == allowed.first_where(each => each.column == name)
   }
 
   var by_position = Map<Int, Scale>()
   for index, name in names {
     invariant every done, _ in by_position { done < index }
     invariant every done, own in names[..index] {
-      by_position.get(done)?.allowance == allowed.first_where(each => each.column == own)
+      by_position.get(done)?.tolerance == allowed.first_where(each => each.column == own)
     }
 
-    if allowed.first_where(each => each.column == name) is some(allowance) {
-      by_position[index] = Scale(shots.map(shot => shot.settings[index]), allowance)
+    if allowed.first_where(each => each.column == name) is some(tolerance) {
+      by_position[index] = Scale(shots.map(shot => shot.settings[index]), tolerance)
     }
   }
 
@@ -382,7 +382,7 @@ proof fn meet_if_comparable(
 // their positions depend on the order of the rows.
 fn preferred_pieces(shots: [Shot], kinds: [Int], rule: MatchRule) -> List<Int> {
   var so_far = copy kinds
-  for index in rule.scales.keys().sorted_by(index => rule.scales[index].allowance.column) {
+  for index in rule.scales.keys().sorted_by(index => rule.scales[index].tolerance.column) {
     scale = rule.scales[index]
     values = shots.map(shot => scale.band(shot.settings[index]))
     so_far = pieces.cut(so_far, values, (a, b) => scale.gap(a, b), (a, b) => a.is_below(b))

@@ -113,7 +113,7 @@ fn drifting_sets(drawn: [Drawn], is_turned: Bool) -> List<List<Int>> {
     for edit shot in shots { shot.settings.reverse() }
   }
 
-  scales = scales_for(shots, names, allowances.read(options, names, []))
+  scales = scales_for(shots, names, tolerances.read(options, names, []))
   found = divide(shots, MatchRule { ..usual, scales })
   found.map(set => set.shots.filter_map(shot => shot.image.to_int()).sorted()).sorted()
 }

@@ -1,7 +1,7 @@
 fn reaches(amount: Str, low: Str, high: Str) -> Bool {
-  allowance = parse("gain", amount) else panic("the test's amount is valid")
+  tolerance = parse("gain", amount) else panic("the test's amount is valid")
   (some(from), some(to)) = (numbers.parse(low), numbers.parse(high)) else panic("they're numbers")
-  not allowance.reach(from).is_below(to)
+  not tolerance.reach(from).is_below(to)
 }
 
 test "numbers may differ by the amount, and no more" {

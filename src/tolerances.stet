@@ -2,7 +2,7 @@
 import ./numbers { Number, is_less }
 import ./sheet { InputError }
 
-pub type Allowance {
+pub type Tolerance {
   pub readonly column: Text,
   pub readonly as_typed: Text,
   amount: Number,
@@ -13,7 +13,7 @@ pub type Allowance {
 
 // Whether `high` is above `low` by the amount or less. Each side is multiplied by all the
 // denominators, which leaves whole numbers.
-pub spec fn Allowance.reaches(self, low: Number, high: Number) -> Bool {
+pub spec fn Tolerance.reaches(self, low: Number, high: Number) -> Bool {
   opaque
   (from, to) = (low.top() * high.bottom(), high.top() * low.bottom())
   if @is_percentage {
@@ -24,7 +24,7 @@ pub spec fn Allowance.reaches(self, low: Number, high: Number) -> Bool {
 }
 
 // Two numbers match if they differ by the amount or less. Any other value matches only itself.
-pub spec fn Allowance.lets_match(self, a: Text, b: Text) -> Bool {
+pub spec fn Tolerance.lets_match(self, a: Text, b: Text) -> Bool {
   if numbers.in_cell(a) is some(first) and numbers.in_cell(b) is some(second) {
     @reaches(first, second) and @reaches(second, first)
   } else {
@@ -34,8 +34,8 @@ pub spec fn Allowance.lets_match(self, a: Text, b: Text) -> Bool {
 
 // `given` has each COLUMN=AMOUNT, and `ignored` each column that's left out, as the user typed
 // them.
-pub fn read(given: [Text], settings: [Text], ignored: [Text]) -> List<Allowance> {
-  var allowed = List<Allowance>()
+pub fn read(given: [Text], settings: [Text], ignored: [Text]) -> List<Tolerance> {
+  var allowed = List<Tolerance>()
   for option in given {
     (column, amount) = (column_of(option), option.cut_last('=').1)
     if ignored.any(each => sheet.heading_key(each) == column) {
@@ -45,10 +45,10 @@ pub fn read(given: [Text], settings: [Text], ignored: [Text]) -> List<Allowance>
     if not settings.has(column) { fail refusal("the records have no setting called {column}") }
     if allowed.any(each => each.column == column) { fail refusal("{column} has two tolerances") }
 
-    allowance = parse(column, amount else "") else fail refusal(
+    tolerance = parse(column, amount else "") else fail refusal(
       "{column} needs an amount of 0 or more, as in {column}=0.2, or a percentage from 0% to 100%"
     )
-    allowed.push(allowance)
+    allowed.push(tolerance)
   }
 
   allowed
@@ -60,15 +60,15 @@ pub fn column_of(option: Str) -> Text { sheet.heading_key(option.cut_last('=').0
 fn refusal(problem: Str) -> InputError { InputError { message: "--tolerance: {problem}" } }
 
 // Reads an amount such as 0.2 or 1%.
-fn parse(column: Str, text: Str) -> Allowance? {
+fn parse(column: Str, text: Str) -> Tolerance? {
   amount = try numbers.parse(text.trim_suffix("%"))
   is_percentage = text.ends_with("%")
   if amount.is_negative() or (is_percentage and Number.whole(100).is_below(amount)) { return none }
-  Allowance { column, as_typed: text, amount, is_percentage }
+  Tolerance { column, as_typed: text, amount, is_percentage }
 }
 
 // Returns the highest number that matches `number`.
-pub fn Allowance.reach(self, number: Number) -> Number {
+pub fn Tolerance.reach(self, number: Number) -> Number {
   claim every other: Number { is_less(result, other) == not @reaches(number, other) }
 
   if not @is_percentage { return number.plus(@amount) }
