@@ -1,7 +1,8 @@
 // The things other than treatment in which images can differ.
 import ./channel { Columns, Shot }
+import ./matching { MatchRule }
 import ./service { ServiceLog }
-import ./sets { ImageSet, MatchRule }
+import ./sets { ImageSet }
 
 pub type Factor = setting(index: Size) | service | session | lamp_age
 

@@ -1,12 +1,13 @@
 // Runs the whole check on an experiment.
-import ./tolerances { Tolerance }
 import ./channel { Channel, Columns, Lacking }
 import ./comparisons { Comparison }
 import ./experiment { Experiment }
 import ./factors
+import ./matching { AgeSpread, MatchRule }
 import ./rules
-import ./sets { AgeSpread, ImageSet, MatchRule }
+import ./sets { ImageSet }
 import ./strays { Strays }
+import ./tolerances { Tolerance }
 import ./tracking { Tracker }
 
 pub data Criteria {
@@ -79,7 +80,7 @@ fn check_channel(study: Experiment, name: Str, criteria: Criteria) -> Findings {
   match_rule = MatchRule {
     lamp_age: if columns.has_lamp_counter { criteria.lamp_hours } else { criteria.lamp_days },
     splits_sessions: criteria.splits_sessions,
-    scales: sets.scales_for(shots, columns.settings, criteria.tolerances),
+    scales: matching.scales_for(shots, columns.settings, criteria.tolerances),
   }
 
   image_sets = sets.divide(shots, match_rule)

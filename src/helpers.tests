@@ -1,14 +1,15 @@
 // Shorthand that the tests share.
-import ./tolerances
 import ./channel { Shot }
 import ./experiment { Experiment }
 import ./groups
+import ./matching { MatchRule }
 import ./records
 import ./repeats
 import ./service
-import ./sets { ImageSet, MatchRule }
+import ./sets { ImageSet }
 import ./sheet { Sheet }
 import ./span { Span }
+import ./tolerances
 
 // Small ranges, so that drawn values often meet.
 pub type Few = Int where 0 <= it <= 2
@@ -54,7 +55,7 @@ pub fn measured(image: Str, settings: [Text], hours: Int = 0, group: Str = "x") 
 // Lets those settings vary as `options` say, such as a=0.2.
 pub fn tolerating(options: [Text], shots: [Shot]) -> MatchRule {
   names: List<Text> = ["a", "b", "c"]
-  scales = sets.scales_for(shots, names, tolerances.read(options, names, []))
+  scales = matching.scales_for(shots, names, tolerances.read(options, names, []))
   MatchRule { ..usual, scales }
 }
 

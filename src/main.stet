@@ -4,7 +4,6 @@
 import cli
 import io
 import system
-import ./tolerances
 import ./experiment { Experiment }
 import ./findings { Criteria, Findings }
 import ./groups
@@ -15,6 +14,7 @@ import ./report
 import ./rules
 import ./service
 import ./sheet { InputError, Sheet }
+import ./tolerances
 
 type Files = List<cli.File> where it.size > 0, "name at least one file of records"
 

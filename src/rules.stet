@@ -6,8 +6,9 @@ import ./counter { goes_back }
 import ./experiment { Experiment, has_the_images_asked_for }
 import ./factors { Factor }
 import ./findings { Criteria, Findings }
+import ./matching { MatchRule, are_comparable }
 import ./service { Event }
-import ./sets { ImageSet, MatchRule, are_comparable, could_be_one, times_placed }
+import ./sets { ImageSet, could_be_one, times_placed }
 import ./span
 import ./tracking { are_apart, tracks_wholly }
 

@@ -1,7 +1,7 @@
 // Puts in order the numbers that a channel has for a setting with a tolerance.
-import ./tolerances { Tolerance }
 import ./bands { Band }
 import ./numbers { Number, is_less }
+import ./tolerances { Tolerance }
 
 // The band of a value that isn't a number, which overlaps no number's.
 pub const off_scale = Band.at(-1)

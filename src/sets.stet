@@ -1,75 +1,9 @@
 // Divides a channel's images into sets that were taken under comparable conditions.
-import ./tolerances { Tolerance }
 import ./bands { Band, Region, do_meet }
 import ./channel { Shot }
+import ./matching { MatchRule, are_comparable, cover }
 import ./packing { fit_together }
 import ./pieces
-import ./scales { Scale, off_scale }
-
-pub type AgeSpread = Duration where it >= 0s
-
-// What it takes for two images of a channel to match.
-pub data MatchRule {
-  lamp_age: AgeSpread,
-  splits_sessions: Bool,
-  scales: Map<Int, Scale> = Map(),  // by the position of each setting that may vary
-}
-
-// Two values of a setting match if they have the same label, and their bands overlap. A number that
-// may vary has no label, and any other value is its own.
-pub fn MatchRule.label(self, index: Int, value: Str) -> Text {
-  if @scales.get(index) is some(scale) and scale.is_number(value) { "" } else { value }
-}
-
-pub fn MatchRule.band(self, index: Int, value: Str) -> Band {
-  if @scales.get(index) is some(scale) { scale.band(value) } else { off_scale }
-}
-
-pub spec fn MatchRule.lets_match(self, index: Int, a: Text, b: Text) -> Bool {
-  if @scales.get(index) is some(scale) { scale.tolerance.lets_match(a, b) } else { a == b }
-}
-
-// Whether the scales were made with this image's values.
-pub spec fn cover(by_position: Map<Int, Scale>, shot: Shot) -> Bool {
-  every index, scale in by_position {
-    shot.settings.get(index) is some(value) and scale.covers(value)
-  }
-}
-
-pub proof fn MatchRule.bands_stand_for_values(self, a: Shot, b: Shot, index: Int) {
-  require cover(@scales, a) and cover(@scales, b)
-  claim if a.settings.get(index) is some(ours) and b.settings.get(index) is some(theirs) {
-    @lets_match(index, ours, theirs)
-      == (@label(index, ours) == @label(index, theirs)
-        and @band(index, ours).overlaps(@band(index, theirs)))
-  }
-}
-
-pub fn MatchRule.age_band(self, shot: Shot) -> Band {
-  Band { from: shot.lamp_age.micros(), to: (shot.lamp_age + @lamp_age).micros() }
-}
-
-// Makes the scales for a channel's images, whose settings are called `names`.
-pub fn scales_for(shots: [Shot], names: [Text], allowed: [Tolerance]) -> Map<Int, Scale> {
-  claim every shot in shots { cover(result, shot) }
-  claim every index, name in names {
-    result.get(index)?.tolerance == allowed.first_where(each => each.column == name)
-  }
-
-  var by_position = Map<Int, Scale>()
-  for index, name in names {
-    invariant every done, _ in by_position { done < index }
-    invariant every done, own in names[..index] {
-      by_position.get(done)?.tolerance == allowed.first_where(each => each.column == own)
-    }
-
-    if allowed.first_where(each => each.column == name) is some(tolerance) {
-      by_position[index] = Scale(shots.map(shot => shot.settings[index]), tolerance)
-    }
-  }
-
-  by_position
-}
 
 // Which of a set's images have the lowest and the highest value of a setting that may vary.
 data Range { setting: Int, lowest: Int, highest: Int }
@@ -121,15 +55,6 @@ pub fn ImageSet.extremes(self) -> List<Shot> {
 
 fn ImageSet.begun(self) -> Moment {
   @shots.map(shot => shot.taken.start).min() else panic("no set is empty")
-}
-
-pub spec fn are_comparable(a: Shot, b: Shot, rule: MatchRule) -> Bool {
-  a.settings.size == b.settings.size
-    and (every index, value in a.settings { rule.lets_match(index, value, b.settings[index]) })
-    and a.period == b.period
-    and a.lamp_age <= b.lamp_age + rule.lamp_age
-    and b.lamp_age <= a.lamp_age + rule.lamp_age
-    and (not rule.splits_sessions or a.session == b.session)
 }
 
 pub spec fn times_placed(sets: [ImageSet], image: Text) -> Int {

@@ -2,7 +2,7 @@
 import ./bands { Band }
 import ./channel { Shot }
 import ./factors { Factor }
-import ./sets { MatchRule, cover }
+import ./matching { MatchRule, cover }
 
 pub type Extent = wholly | partly
 pub data Tracked { factor: Factor, extent: Extent }
