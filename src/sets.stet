@@ -1,6 +1,8 @@
 // Divides a channel's images into sets that were taken under comparable conditions.
-import ./bands { Band, Region, do_meet }
+import ./bands { Region }
 import ./channel { Shot }
+import ./image_regions { are_regions_of, regions_of }
+import ./kinds { kinds_of }
 import ./matching { MatchRule, are_comparable, cover }
 import ./packing { fit_together }
 import ./pieces
@@ -165,12 +167,6 @@ proof fn counts_add_up(sets: [ImageSet], image: Text) {
     == sets.flat_map(set => set.shots).count(shot => shot.image == image)
 }
 
-spec fn are_regions_of(regions: [Region], shots: [Shot], rule: MatchRule) -> Bool {
-  regions.size == shots.size and every i, a in shots, j, b in shots {
-    do_meet(regions[i], regions[j]) == are_comparable(a, b, rule)
-  }
-}
-
 proof fn regions_stand_for_images(
   first: ImageSet,
   second: ImageSet,
@@ -183,124 +179,6 @@ proof fn regions_stand_for_images(
   require is_set_at(first, ours, shots) and is_set_at(second, theirs, shots)
   require are_regions_of(regions, shots, rule)
   claim could_be_one(first, second, rule) == fit_together(ours, theirs, regions)
-}
-
-// What has to match exactly within a set.
-data Conditions { period: Int, labels: List<Text>, session: Text }
-
-Conditions is Ordered
-
-spec fn Conditions.are_of(self, shot: Shot, rule: MatchRule) -> Bool {
-  @period == shot.period
-    and @session == (if rule.splits_sessions { shot.session } else { "" })
-    and @labels.size == shot.settings.size
-    and every index, label in @labels { label == rule.label(index, shot.settings[index]) }
-}
-
-fn Conditions.of(shot: Shot, rule: MatchRule) -> Conditions {
-  claim result.are_of(shot, rule)
-
-  Conditions {
-    period: shot.period,
-    labels: List.filled_by(shot.settings.size, index => rule.label(index, shot.settings[index])),
-    session: if rule.splits_sessions { shot.session } else { "" },
-  }
-}
-
-spec fn are_one_kind(a: Shot, b: Shot, rule: MatchRule) -> Bool {
-  a.period == b.period
-    and (not rule.splits_sessions or a.session == b.session)
-    and a.settings.size == b.settings.size
-    and every index, value in a.settings {
-      rule.label(index, value) == rule.label(index, b.settings[index])
-    }
-}
-
-spec fn are_kinds_of(kinds: [Int], shots: [Shot], rule: MatchRule) -> Bool {
-  kinds.size == shots.size
-    and every i, a in shots, j, b in shots { (kinds[i] == kinds[j]) == are_one_kind(a, b, rule) }
-}
-
-// Numbers each image's exact conditions, in their order.
-fn kinds_of(shots: [Shot], rule: MatchRule) -> List<Int> {
-  claim are_kinds_of(result, shots, rule)
-
-  conditions = shots.map(shot => Conditions.of(shot, rule))
-  ranks(conditions)
-}
-
-fn ranks(all: [Conditions]) -> List<Int> {
-  claim result.size == all.size
-    and every i, a in all, j, b in all { (result[i] == result[j]) == (a == b) }
-
-  ordered = Set.of(all).keys().sorted()
-  var positions = Map<Conditions, Int>()
-  for index, each in ordered {
-    invariant every key, at in positions { ordered.get(at) == key }
-
-    positions[each] = index
-  }
-
-  all.map(each => positions[each])
-}
-
-// The axes are the kind, the lamp age and then each setting that may vary.
-spec fn is_region_of(region: [Band], shot: Shot, kind: Int, rule: MatchRule) -> Bool {
-  varying = rule.scales.keys()
-  region.size == 2 + varying.size
-    and region[0] == Band.at(kind)
-    and region[1] == rule.age_band(shot)
-    and every at, index in varying {
-      shot.settings.get(index) is some(value) and region[2 + at] == rule.band(index, value)
-    }
-}
-
-fn region_of(shot: Shot, kind: Int, rule: MatchRule) -> Region {
-  claim is_region_of(result, shot, kind, rule)
-
-  varying = rule.scales.keys().map(index => rule.band(index, shot.settings[index]))
-  [Band.at(kind), rule.age_band(shot)] + varying
-}
-
-// Two images' regions meet exactly when they're comparable.
-fn regions_of(shots: [Shot], kinds: [Int], rule: MatchRule) -> List<Region> {
-  proved require are_kinds_of(kinds, shots, rule)
-  proved require every shot in shots { cover(rule.scales, shot) }
-  claim are_regions_of(result, shots, rule)
-
-  regions = List.filled_by(shots.size, at => region_of(shots[at], kinds[at], rule))
-  prove every i, a in shots, j, b in shots {
-    do_meet(regions[i], regions[j]) == are_comparable(a, b, rule)
-  } by {
-    meet_if_comparable(a, b, regions[i], regions[j], kinds[i], kinds[j], rule)
-  }
-
-  regions
-}
-
-proof fn meet_if_comparable(
-  a: Shot,
-  b: Shot,
-  ours: [Band],
-  theirs: [Band],
-  our_kind: Int,
-  their_kind: Int,
-  rule: MatchRule,
-) {
-  require cover(rule.scales, a) and cover(rule.scales, b)
-  require is_region_of(ours, a, our_kind, rule) and is_region_of(theirs, b, their_kind, rule)
-  require (our_kind == their_kind) == are_one_kind(a, b, rule)
-  claim do_meet(ours, theirs) == are_comparable(a, b, rule)
-
-  prove every index, value in a.settings {
-    if b.settings.get(index) is some(other) {
-      rule.lets_match(index, value, other)
-        == (rule.label(index, value) == rule.label(index, other)
-          and rule.band(index, value).overlaps(rule.band(index, other)))
-    }
-  } by {
-    rule.bands_stand_for_values(a, b, index)
-  }
 }
 
 // Cuts by each setting that may vary, and then by lamp age. The settings are taken by name, since
