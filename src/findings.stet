@@ -1,6 +1,7 @@
 // Runs the whole check on an experiment.
 import ./channel { Channel, Columns, Lacking }
 import ./comparisons { Comparison }
+import ./division
 import ./experiment { Experiment }
 import ./factors
 import ./matching { AgeSpread, MatchRule }
@@ -83,7 +84,7 @@ fn check_channel(study: Experiment, name: Str, criteria: Criteria) -> Findings {
     scales: matching.scales_for(shots, columns.settings, criteria.tolerances),
   }
 
-  image_sets = sets.divide(shots, match_rule)
+  image_sets = division.divide(shots, match_rule)
   tracker = Tracker(shots, factors.all_in(columns), match_rule)
   tolerances = criteria.tolerances.filter(each => columns.settings.has(each.column))
   found = Findings {

@@ -1,5 +1,6 @@
 // Shorthand that the tests share.
 import ./channel { Shot }
+import ./division
 import ./experiment { Experiment }
 import ./groups
 import ./matching { MatchRule }
@@ -59,7 +60,7 @@ pub fn tolerating(options: [Text], shots: [Shot]) -> MatchRule {
   MatchRule { ..usual, scales }
 }
 
-pub fn sets_of(shots: [Shot]) -> List<ImageSet> { sets.divide(shots, usual) }
+pub fn sets_of(shots: [Shot]) -> List<ImageSet> { division.divide(shots, usual) }
 
 // Times of day to mix: of each length, and at both ends of the day. `from` and `to` are the seconds
 // since midnight that one stands for, so that a test can put times in order by itself.
