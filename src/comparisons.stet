@@ -91,7 +91,7 @@ fn compare(sets: [ImageSet], first: Text, second: Text, tracker: Tracker) -> Com
 }
 
 // Gives each group the position of the first group that a chain of sets connects it to.
-pub fn clusters(sets: [ImageSet], groups: [Text]) -> Map<Text, Int> {
+pub fn connected_groups(sets: [ImageSet], groups: [Text]) -> Map<Text, Int> {
   positions = Map.of_pairs(List.filled_by(groups.size, index => (groups[index], index)))
   var links = graph.UnionFind.new()
   for set in sets {

@@ -20,7 +20,7 @@ test "a chain of sets connects groups, but is no basis for comparing its ends" {
     Comparison { first: "control", second: "high", shared_sets: [], tracked: [] },
     Comparison { first: "low", second: "high", shared_sets: [1], tracked: [] },
   ]
-  expect clusters(chain(), doses).values() == [0, 0, 0, 3]
+  expect connected_groups(chain(), doses).values() == [0, 0, 0, 3]
 }
 
 test "with a control, only the comparisons with it are made" {

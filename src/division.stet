@@ -33,12 +33,12 @@ pub fn divide(shots: [Shot], rule: MatchRule) -> List<ImageSet> {
 
   kinds = kinds_of(shots, rule)
   regions = regions_of(shots, kinds, rule)
-  clusters = packing.pack(regions, preferred_pieces(shots, kinds, rule))
-  var sets = sets_at(clusters, shots, rule)
+  packed = packing.pack(regions, preferred_pieces(shots, kinds, rule))
+  var sets = sets_at(packed, shots, rule)
   prove every i, first in sets, j, second in sets {
     could_be_one(first, second, rule) == (i == j)
   } by {
-    regions_stand_for_images(first, second, clusters[i], clusters[j], shots, regions, rule)
+    regions_stand_for_images(first, second, packed[i], packed[j], shots, regions, rule)
   }
 
   prove every image: Text {
@@ -68,38 +68,38 @@ spec fn is_set_at(set: ImageSet, members: [Int], shots: [Shot]) -> Bool {
     }
 }
 
-fn sets_at(clusters: [List<Int>], shots: [Shot], rule: MatchRule) -> List<ImageSet> {
-  proved require every members in clusters { members.size > 0 }
-  proved require is_permutation(clusters.flat_map(members => members), range_list(0, shots.size))
-  claim result.size == clusters.size
-    and every index, set in result { is_set_at(set, clusters[index], shots) }
+fn sets_at(packed: [List<Int>], shots: [Shot], rule: MatchRule) -> List<ImageSet> {
+  proved require every members in packed { members.size > 0 }
+  proved require is_permutation(packed.flat_map(members => members), range_list(0, shots.size))
+  claim result.size == packed.size
+    and every index, set in result { is_set_at(set, packed[index], shots) }
   claim is_permutation(result.flat_map(set => set.shots), shots)
 
-  sets = clusters.map(members => ImageSet(members.map(at => shots[at]), rule))
+  sets = packed.map(members => ImageSet(members.map(at => shots[at]), rule))
   prove every index, set in sets {
-    is_permutation(set.shots, clusters[index].map(at => shots[at]))
+    is_permutation(set.shots, packed[index].map(at => shots[at]))
   }
 
-  proof hold_the_images_at(sets, clusters, shots)
+  proof hold_the_images_at(sets, packed, shots)
   prove identical(range_list(0, shots.size).map(at => shots[at]), shots)
   sets
 }
 
-proof fn hold_the_images_at(sets: [ImageSet], clusters: [List<Int>], shots: [Shot]) {
-  require sets.size == clusters.size
-    and every members in clusters, at in members { 0 <= at < shots.size }
+proof fn hold_the_images_at(sets: [ImageSet], packed: [List<Int>], shots: [Shot]) {
+  require sets.size == packed.size
+    and every members in packed, at in members { 0 <= at < shots.size }
   require every index, set in sets {
-    is_permutation(set.shots, clusters[index].map(at => shots[at]))
+    is_permutation(set.shots, packed[index].map(at => shots[at]))
   }
 
   claim is_permutation(
     sets.flat_map(set => set.shots),
-    clusters.flat_map(members => members).map(at => shots[at]),
+    packed.flat_map(members => members).map(at => shots[at]),
   )
 
   if sets.size > 0 {
     last = sets.size - 1
-    hold_the_images_at(sets[..last], clusters[..last], shots)
+    hold_the_images_at(sets[..last], packed[..last], shots)
   }
 }
 

@@ -154,8 +154,8 @@ fn Page.differences(
 
 fn Page.comparisons(edit self, study: Experiment, found: Findings) {
   groups = study.assignments.names
-  clusters = comparisons.clusters(found.sets, groups)
-  connected = groups.group_by(group => clusters[group]).map((_, members) => members.join(" + "))
+  connected_to = comparisons.connected_groups(found.sets, groups)
+  connected = groups.group_by(group => connected_to[group]).map((_, members) => members.join(" + "))
   @heading(1, "Groups that the sets connect: {connected.join(" | ")}")
 
   by_group = found.sets
@@ -165,7 +165,7 @@ fn Page.comparisons(edit self, study: Experiment, found: Findings) {
   main_sets = strays.main_sets(found.sets)
   for pair in found.comparisons {
     @heading(1, "{pair.first} vs {pair.second}: {verdict(pair, found)}")
-    if pair.is_flagged() and clusters[pair.first] == clusters[pair.second] {
+    if pair.is_flagged() and connected_to[pair.first] == connected_to[pair.second] {
       @line(2, "They're connected only through other groups.")
     }
 
