@@ -24,7 +24,6 @@ pub data Findings {
   channel: Text,
   columns: Columns,
   match_rule: MatchRule,
-  tolerances: List<Tolerance>,  // those that apply here, in the order given
   sets: List<ImageSet>,
   lacking: List<Lacking>,
   strays: List<Strays>,
@@ -86,12 +85,10 @@ fn check_channel(study: Experiment, name: Str, criteria: Criteria) -> Findings {
 
   image_sets = division.divide(shots, match_rule)
   tracker = Tracker(shots, factors.all_in(columns), match_rule)
-  tolerances = criteria.tolerances.filter(each => columns.settings.has(each.column))
   found = Findings {
     channel: name,
     columns,
     match_rule,
-    tolerances,
     sets: image_sets,
     lacking,
     strays: strays.find(image_sets),

@@ -9,7 +9,9 @@ pub type AgeSpread = Duration where it >= 0s
 pub data MatchRule {
   lamp_age: AgeSpread,
   splits_sessions: Bool,
-  scales: Map<Int, Scale> = Map(),  // by the position of each setting that may vary
+
+  // By the position of each setting that may vary, and in the order of the options.
+  scales: Map<Int, Scale> = Map(),
 }
 
 // Two values of a setting match if they have the same label, and their bands overlap. A number that
@@ -46,7 +48,8 @@ pub fn MatchRule.age_band(self, shot: Shot) -> Band {
   Band { from: shot.lamp_age.micros(), to: (shot.lamp_age + @lamp_age).micros() }
 }
 
-// Makes the scales for a channel's images, whose settings are called `names`.
+// Makes the scales for a channel's images, whose settings are called `names`. They're in the order
+// of `allowed`, since the report names the tolerances as they were given.
 pub fn scales_for(shots: [Shot], names: [Text], allowed: [Tolerance]) -> Map<Int, Scale> {
   claim every shot in shots { cover(result, shot) }
   claim every index, name in names {
@@ -54,14 +57,20 @@ pub fn scales_for(shots: [Shot], names: [Text], allowed: [Tolerance]) -> Map<Int
   }
 
   var by_position = Map<Int, Scale>()
-  for index, name in names {
-    invariant every done, _ in by_position { done < index }
-    invariant every done, own in names[..index] {
-      by_position.get(done)?.tolerance == allowed.first_where(each => each.column == own)
+  for done, tolerance in allowed {
+    invariant every index, name in names {
+      by_position.get(index)?.tolerance == allowed[..done].first_where(each => each.column == name)
     }
 
-    if allowed.first_where(each => each.column == name) is some(tolerance) {
-      by_position[index] = Scale(shots.map(shot => shot.settings[index]), tolerance)
+    for index, name in names {
+      invariant every at, own in names {
+        tried = if at < index { done + 1 } else { done }
+        by_position.get(at)?.tolerance == allowed[..tried].first_where(each => each.column == own)
+      }
+
+      if name == tolerance.column and not by_position.has(index) {
+        by_position[index] = Scale(shots.map(shot => shot.settings[index]), tolerance)
+      }
     }
   }
 

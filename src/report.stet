@@ -91,8 +91,8 @@ fn Page.sets(edit self, study: Experiment, found: Findings) {
   }
 
   @line(1, "Lamp age {source}, and may vary by {limit} in a set.")
-  for each in found.tolerances {
-    @line(1, "{each.column} may vary by {each.as_typed} in a set.")
+  for _, scale in found.match_rule.scales {
+    @line(1, "{scale.tolerance.column} may vary by {scale.tolerance.as_typed} in a set.")
   }
 
   blank = study.setting_columns.filter(name => not columns.settings.has(name))
