@@ -2,7 +2,6 @@
 import ./channel { Columns, Shot }
 import ./matching { MatchRule }
 import ./service { ServiceLog }
-import ./sets { ImageSet }
 
 pub type Factor = setting(index: Size) | service | session | lamp_age
 
@@ -24,34 +23,6 @@ pub fn Factor.name(self, columns: Columns) -> Text {
     :session => "session"
     :lamp_age => "lamp age"
   }
-}
-
-pub fn Factor.is_alike(self, a: Shot, b: Shot, rule: MatchRule) -> Bool {
-  match self {
-    :setting(index) => {
-      (ours, theirs) = (a.settings[index], b.settings[index])
-      rule.label(index, ours) == rule.label(index, theirs)
-        and rule.band(index, ours).overlaps(rule.band(index, theirs))
-    }
-    :service => a.period == b.period
-    :session => a.session == b.session
-    :lamp_age =>
-      a.lamp_age <= b.lamp_age + rule.lamp_age and b.lamp_age <= a.lamp_age + rule.lamp_age
-  }
-}
-
-// Returns what keeps two sets from being one.
-pub fn dividing(
-  first: ImageSet,
-  second: ImageSet,
-  columns: Columns,
-  rule: MatchRule,
-) -> List<Factor> {
-  (ours, theirs) = (first.extremes(), second.extremes())
-  all_in(columns).filter(factor => {
-    (factor is not :session or rule.splits_sessions)
-      and ours.any(a => theirs.any(b => not factor.is_alike(a, b, rule)))
-  })
 }
 
 // Lists the values that some images have. There has to be at least one image.

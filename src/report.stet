@@ -6,6 +6,7 @@ import ./comparisons { Comparison }
 import ./experiment { Experiment }
 import ./factors { Factor }
 import ./findings { Findings }
+import ./sets { ImageSet }
 import ./strays
 
 const page_width = 100
@@ -81,6 +82,12 @@ fn values(factor: Factor, shots: [Shot], study: Experiment, found: Findings) -> 
   factor.values(shots, found.columns, found.match_rule, study.log)
 }
 
+// Gives a set's values without counting its images, since a large set may be named for each stray.
+fn range(factor: Factor, set: ImageSet, study: Experiment, found: Findings) -> Text {
+  (low, high) = set.extremes(factor)
+  values(factor, [low, high], study, found)
+}
+
 fn Page.sets(edit self, study: Experiment, found: Findings) {
   columns = found.columns
   limit = "{factors.age_number(found.match_rule.lamp_age, columns)} {factors.age_unit(columns)}"
@@ -145,9 +152,10 @@ fn Page.differences(
   found: Findings,
 ) {
   (ours, theirs) = (found.sets[first], found.sets[second])
-  for factor in factors.dividing(ours, theirs, found.columns, found.match_rule) {
-    left = values(factor, ours.extremes(), study, found)
-    right = values(factor, theirs.extremes(), study, found)
+  for factor in factors.all_in(found.columns) {
+    if not ours.differs_from(theirs, factor, found.match_rule) { continue }
+
+    (left, right) = (range(factor, ours, study, found), range(factor, theirs, study, found))
     @line(depth, "{factor.name(found.columns)}: {left} vs {right}")
   }
 }

@@ -1,5 +1,7 @@
 // A set of images that were taken under comparable conditions. src/division.stet makes them.
 import ./channel { Shot }
+import ./factors { Factor }
+import ./levels { do_match }
 import ./matching { MatchRule, are_comparable }
 
 // Which of a set's images have the lowest and the highest value of a setting that may vary.
@@ -38,16 +40,25 @@ pub fn ImageSet.new(take shots: List<Shot>, rule: MatchRule) -> ImageSet {
 
 pub fn ImageSet.count(self, group: Str) -> Int { @counts.get(group) else 0 }
 
-// The images with the lowest and the highest lamp age, which show all that defines the set. In each
-// setting that may vary, they're given the set's lowest and highest value in place of their own.
-pub fn ImageSet.extremes(self) -> List<Shot> {
-  var low = @shots[0], high = @shots[@shots.size - 1]
-  for Range { setting, lowest, highest } in @ranges {
-    low.settings[setting] = @shots[lowest].settings[setting]
-    high.settings[setting] = @shots[highest].settings[setting]
+// The images with the lowest and the highest value of a factor that can part two sets. Apart from
+// lamp age and the settings that may vary, those are the same throughout a set, so any two will do.
+pub fn ImageSet.extremes(self, factor: Factor) -> (read Shot, read Shot) {
+  if factor is :setting(index)
+      and @ranges.first_where(range => range.setting == index) is some(range) {
+    (@shots[range.lowest], @shots[range.highest])
+  } else {
+    (@shots[0], @shots[@shots.size - 1])
   }
+}
 
-  [low, high]
+// Whether the factor keeps two sets from being one. If any two of their images don't match, then
+// nor do the lowest of one set and the highest of the other.
+pub fn ImageSet.differs_from(self, other: ImageSet, factor: Factor, rule: MatchRule) -> Bool {
+  if factor is :session and not rule.splits_sessions { return false }
+
+  (our_low, our_high) = @extremes(factor)
+  (their_low, their_high) = other.extremes(factor)
+  not do_match(our_low, their_high, factor, rule) or not do_match(our_high, their_low, factor, rule)
 }
 
 pub fn ImageSet.begun(self) -> Moment {

@@ -1,23 +1,11 @@
 // Finds the factors that track the treatment: those in which two groups mostly differ.
-import ./bands { Band }
 import ./channel { Shot }
 import ./factors { Factor }
+import ./levels { Level, have_in_common, is_level_of }
 import ./matching { MatchRule, cover }
 
 pub type Extent = wholly | partly
 pub data Tracked { factor: Factor, extent: Extent }
-
-pub spec fn have_in_common(a: Shot, b: Shot, factor: Factor, rule: MatchRule) -> Bool {
-  match factor {
-    :setting(index) => a.settings.get(index) is some(ours)
-      and b.settings.get(index) is some(theirs)
-      and rule.lets_match(index, ours, theirs)
-    :service => a.period == b.period
-    :session => a.session == b.session
-    :lamp_age =>
-      a.lamp_age <= b.lamp_age + rule.lamp_age and b.lamp_age <= a.lamp_age + rule.lamp_age
-  }
-}
 
 // Whether both groups have images, and none of one has the factor in common with any of the other.
 pub spec fn are_apart(
@@ -36,22 +24,6 @@ pub spec fn are_apart(
 
 pub spec fn tracks_wholly(tracked: [Tracked], factor: Factor) -> Bool {
   any each in tracked { each.factor == factor and each.extent is :wholly }
-}
-
-// An image's value for any factor, in a form that sorts.
-data Level { label: Text = "", band: Band = Band.at(0) }
-
-Level is Ordered
-
-spec fn is_level_of(level: Level, factor: Factor, shot: Shot, rule: MatchRule) -> Bool {
-  match factor {
-    :setting(index) => shot.settings.get(index) is some(value)
-      and level.label == rule.label(index, value)
-      and level.band == rule.band(index, value)
-    :service => level == Level { band: Band.at(shot.period) }
-    :session => level == Level { label: shot.session }
-    :lamp_age => level == Level { band: rule.age_band(shot) }
-  }
 }
 
 spec fn are_levels_of(
@@ -73,24 +45,6 @@ spec fn are_levels_of(
 
 spec fn have_no_match(first: [Level], second: [Level]) -> Bool {
   every a in first, b in second { not a.matches(b) }
-}
-
-fn level_of(factor: Factor, shot: Shot, rule: MatchRule) -> Level {
-  claim is_level_of(result, factor, shot, rule)
-
-  match factor {
-    :setting(index) => {
-      value = shot.settings[index]
-      Level { label: rule.label(index, value), band: rule.band(index, value) }
-    }
-    :service => Level { band: Band.at(shot.period) }
-    :session => Level { label: shot.session }
-    :lamp_age => Level { band: rule.age_band(shot) }
-  }
-}
-
-fn Level.matches(self, other: Level) -> Bool {
-  @label == other.label and @band.overlaps(other.band)
 }
 
 // Has each group's levels for each factor, which are sorted once for all the comparisons.
@@ -155,7 +109,7 @@ fn levels_of(members: [Shot], factor: Factor, rule: MatchRule) -> List<Level> {
     any level in result { is_level_of(level, factor, shot, rule) }
   }
 
-  members.map(shot => level_of(factor, shot, rule)).sorted()
+  members.map(shot => Level.of(factor, shot, rule)).sorted()
 }
 
 proof fn levels_stand_for_images(
