@@ -73,29 +73,43 @@ pub fn Number.over(self, divisor: Number) -> Number {
   @times(Number { numerator: divisor.denominator, denominator: divisor.numerator })
 }
 
-// Writes a plain decimal, such as 5 or -20.1, without the zeros and the sign that don't change it.
-// Returns none for anything else, such as 5e-2.
-pub fn tidy(text: Str) -> Text? {
+// A plain decimal, such as 5 or -20.1, without the zeros at the end of its fraction. This keeps the
+// digits, since a float would make two long serial numbers equal.
+data Digits { is_negative: Bool, whole: Str, fraction: Str }
+
+// Returns none for anything but a plain decimal, such as 5e-2.
+fn Digits.of(text: Str) -> Digits? {
   (whole, rest) = text.trim_prefix("-").cut('.')
-  digits = whole + (rest else "")
-  if digits.is_empty() or not digits.bytes.all(byte => byte.is_digit()) { return none }
+  fraction = rest else ""
+  if whole.is_empty() and fraction.is_empty() { return none }
+  if not are_digits(whole) or not are_digits(fraction) { return none }
 
-  (units, fraction) = (whole.trim_start_chars("0"), (rest else "").trim_end_chars("0"))
-  if units.is_empty() and fraction.is_empty() { return "0" }
+  Digits { is_negative: text.starts_with("-"), whole, fraction: fraction.trim_end_chars("0") }
+}
 
-  sign = if text.starts_with("-") { "-" } else { "" }
-  point = if fraction.is_empty() { "" } else { "." }
-  "{sign}{units.pad_start(1, '0')}{point}{fraction}"
+fn are_digits(text: Str) -> Bool { text.bytes.all(byte => byte.is_digit()) }
+
+// Drops the zeros at the start, and the sign of zero.
+fn Digits.shortest(self) -> Digits {
+  whole = @whole.trim_start_chars("0")
+  is_zero = whole.is_empty() and @fraction.is_empty()
+  Digits { ..self, is_negative: @is_negative and not is_zero, whole }
+}
+
+fn Digits.written(self) -> Text {
+  sign = if @is_negative { "-" } else { "" }
+  units = if @whole.is_empty() { "0" } else { @whole }
+  point = if @fraction.is_empty() { "" } else { "." }
+  "{sign}{units}{point}{@fraction}"
 }
 
 // Reads a plain decimal.
 pub fn parse(text: Str) -> Number? {
-  plain = try tidy(text)
-  (whole, rest) = plain.trim_prefix("-").cut('.')
-  fraction = rest else ""
-  magnitude = try Nat.parse_decimal(whole + fraction, max_digits: plain.size)
+  Digits { is_negative, whole, fraction } = (try Digits.of(text)).shortest()
+  digits = "0{whole}{fraction}"
+  magnitude = try Nat.parse_decimal(digits, max_digits: digits.size)
   Number {
-    numerator: Integer.from_sign_and_magnitude(plain.starts_with("-"), magnitude),
+    numerator: Integer.from_sign_and_magnitude(is_negative, magnitude),
     denominator: Integer.from_int(10).pow(fraction.size),
   }
 }
@@ -107,3 +121,16 @@ pub fn with_point(cell: Str) -> Text? {
 
 // Reads a plain decimal from the records, where it may have a comma.
 pub fn in_cell(cell: Str) -> Number? { parse(try with_point(cell)) }
+
+// Writes equal plain decimals alike, for a column that's read as numbers.
+pub fn tidy(cell: Str) -> Text? {
+  pointed = try with_point(cell)
+  (try Digits.of(pointed)).shortest().written()
+}
+
+// Makes 200.0 into 200, in any column, and leaves other text alone. A setting with no tolerance has
+// to match exactly, and may be a code and not a number. So unlike `tidy`, this keeps 05 apart from
+// 5, -0 from 0, and 1,5 from 1.5.
+pub fn without_trailing_zeros(cell: Str) -> Text {
+  if cell.has('.') and Digits.of(cell) is some(digits) { digits.written() } else { cell }
+}

@@ -8,6 +8,19 @@ test "a number is written without the zeros and the sign that don't change it" {
     == ["5", "200", "200", "7.5", "0.5", "5", "-0.5", "0", "-20.1"]
 }
 
+test "only the zeros that don't change a number are dropped" {
+  cells = ["200", "200.00", "0.50", ".5", "-.50", "10.01", "1.4.0", "40x/1.30", "."]
+  expect cells.map(cell => without_trailing_zeros(cell))
+    == ["200", "200", "0.5", "0.5", "-0.5", "10.01", "1.4.0", "40x/1.30", "."]
+}
+
+test "only a column that's read as numbers loses its first zeros, the sign of zero and its commas" {
+  cells = ["05", "05.0", "-0", "-.0", "1,50", "1,200"]
+  expect cells.map(cell => tidy(cell) else "none") == ["5", "5", "0", "0", "1.5", "none"]
+  expect cells.map(cell => without_trailing_zeros(cell))
+    == ["05", "05", "-0", "-0", "1,50", "1,200"]
+}
+
 test "only a plain decimal is a number" {
   expect parse(each("", ".", "-", "--1", "+5", "off", "5 mW", "5e-2", "1.4.0", "1,5", " 5")) is none
 }

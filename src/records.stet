@@ -48,7 +48,11 @@ fn read_sheet(source: Sheet, skipped: [Text]) -> List<Record> {
     for column, heading in source.headings {
       cell = row.cells[column]
       if label_columns.has(heading) or skipped.has(heading) or cell.is_empty() { continue }
-      values[heading] = if heading == session_column { cell } else { plain_number(cell) }
+      values[heading] = if heading == session_column {
+        cell
+      } else {
+        numbers.without_trailing_zeros(cell)
+      }
     }
 
     Record {
@@ -69,18 +73,6 @@ fn with_missing_blank(take row: Row) -> Row {
   }
 
   row
-}
-
-// Drops the zeros that don't change a number, so that 200.0 matches 200. Other text is left alone.
-// This works on the digits, since a float would make two long serial numbers equal.
-fn plain_number(cell: Str) -> Text {
-  (whole, some(fraction)) = cell.cut('.') else return cell
-  digits = whole.trim_prefix("-") + fraction
-  if digits.is_empty() or not digits.bytes.all(byte => byte.is_digit()) { return cell }
-
-  last = fraction.bytes.find_last_where(byte => byte != '0')
-  units = if whole.trim_prefix("-").is_empty() { "{whole}0" } else { "{whole}" }
-  if last is some(at) { "{units}.{fraction[..at + 1]}" } else { units }
 }
 
 // Returns the reading of the lamp's counter, or none if it's missing or isn't a number of hours.

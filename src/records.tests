@@ -19,12 +19,6 @@ test "every column that isn't a label is a value, unless it's ignored or says no
   ]
 }
 
-test "only the zeros that don't change a number are dropped" {
-  cells = ["200", "200.00", "0.50", ".5", "-.50", "10.01", "1.4.0", "40x/1.30", "."]
-  expect cells.map(cell => plain_number(cell))
-    == ["200", "200", "0.5", "0.5", "-0.5", "10.01", "1.4.0", "40x/1.30", "."]
-}
-
 fn hours(cell: Str) -> Duration? {
   read([sheet_of("image;channel;time;lamp_hours\na;GFP;;{cell}\n")], [])[0].lamp_hours()
 }

@@ -43,11 +43,10 @@ fn Meaning.of(record: Record, measured: [Text]) -> Meaning {
 fn standard_form(column: Str, cell: Str, measured: [Text]) -> Text? {
   if column != lamp_column and not measured.has(column) { return none }
 
-  pointed = try numbers.with_point(cell)
-  if numbers.tidy(pointed) is some(plain) { return plain }
+  if numbers.tidy(cell) is some(plain) { return plain }
 
   // Only the counter can be written like 1e2 or +5.
-  if column == lamp_column { "{try pointed.to_float()}" } else { none }
+  if column == lamp_column { "{try (try numbers.with_point(cell)).to_float()}" } else { none }
 }
 
 // Whether two records are of one image and channel, and have the same time and counter.

@@ -152,11 +152,10 @@ pub fn Scale.describe(self, values: [Text]) -> Text {
   var parts = Set.of(values.filter(value => not @is_number(value))).keys()
   if on_scale.min_by(value => @band(value)) is some(lowest)
       and on_scale.max_by(value => @band(value)) is some(highest) {
-    (some(low), some(high)) = (tidied(lowest), tidied(highest)) else panic("both are numbers")
+    (some(low), some(high)) =
+      (numbers.tidy(lowest), numbers.tidy(highest)) else panic("both are numbers")
     parts.insert(0, if low == high { low } else { "{low} to {high}" })
   }
 
   parts.join(", ")
 }
-
-fn tidied(value: Str) -> Text? { numbers.tidy(try numbers.with_point(value)) }
