@@ -223,6 +223,7 @@ fn shot_of(study: Experiment, columns: Columns, image: Str, found: [Record]) -> 
 
   if study.log.event_during(taken) is some(event) { fail Lack.during_event(event.name()) }
 
+  hours = record.lamp_hours()
   shot = Shot {
     image,
     group,
@@ -234,23 +235,21 @@ fn shot_of(study: Experiment, columns: Columns, image: Str, found: [Record]) -> 
     } else {
       study.session_at(taken.start)
     },
-    lamp_age: if columns.has_lamp_counter { counted_age(record) } else { dated_age(study, taken) },
+    lamp_age: if columns.has_lamp_counter {
+      hours else fail Lack.unreadable(lamp_column, value(record, lamp_column))
+    } else {
+      dated_age(study, taken)
+    },
   }
 
   // This comes last, so that a counter that was left blank is given as the reason.
-  if study.change_in_doubt(taken, record.lamp_hours()) is some(change) {
-    fail Lack.during_event(change.name())
-  }
+  if study.change_in_doubt(taken, hours) is some(change) { fail Lack.during_event(change.name()) }
 
   shot
 }
 
 fn value(record: Record, column: Str) -> Text {
   record.values.get(column) else fail Lack.missing(column)
-}
-
-fn counted_age(record: Record) -> Duration {
-  record.lamp_hours() else fail Lack.unreadable(lamp_column, value(record, lamp_column))
 }
 
 // A lamp that's older than the log is dated from the experiment's first image.

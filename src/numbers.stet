@@ -115,7 +115,7 @@ pub fn parse(text: Str) -> Number? {
 }
 
 // A comma in the records is a decimal mark, unless it might separate thousands, as in 1,200.
-pub fn with_point(cell: Str) -> Text? {
+fn with_point(cell: Str) -> Text? {
   if cell.cut(',').1?.size == 3 { none } else { cell.replace(",", ".") }
 }
 
@@ -126,6 +126,14 @@ pub fn in_cell(cell: Str) -> Number? { parse(try with_point(cell)) }
 pub fn tidy(cell: Str) -> Text? {
   pointed = try with_point(cell)
   (try Digits.of(pointed)).shortest().written()
+}
+
+// Like `tidy`, but also takes a number that's written like 1e2 or +5, as the nearest float.
+pub fn tidy_any_form(cell: Str) -> Text? {
+  if tidy(cell) is some(plain) { return plain }
+
+  pointed = try with_point(cell)
+  "{try pointed.to_float()}"
 }
 
 // Makes 200.0 into 200, in any column, and leaves other text alone. A setting with no tolerance has

@@ -1,5 +1,5 @@
 // The acquisition records: a row for each image and color channel.
-import ./numbers
+import ./numbers { without_trailing_zeros }
 import ./sheet { InputError, Row, Sheet }
 
 // These two columns describe an image's conditions, but aren't settings that have to match.
@@ -48,11 +48,7 @@ fn read_sheet(source: Sheet, skipped: [Text]) -> List<Record> {
     for column, heading in source.headings {
       cell = row.cells[column]
       if label_columns.has(heading) or skipped.has(heading) or cell.is_empty() { continue }
-      values[heading] = if heading == session_column {
-        cell
-      } else {
-        numbers.without_trailing_zeros(cell)
-      }
+      values[heading] = if heading == session_column { cell } else { without_trailing_zeros(cell) }
     }
 
     Record {
@@ -75,9 +71,15 @@ fn with_missing_blank(take row: Row) -> Row {
   row
 }
 
-// Returns the reading of the lamp's counter, or none if it's missing or isn't a number of hours.
+// What the lamp's counter says, with equal numbers written alike. This keeps every digit, where a
+// Duration would round.
+pub fn Record.counter(self) -> Text? {
+  cell = try @values.get(lamp_column)
+  numbers.tidy_any_form(cell) else cell
+}
+
+// Returns none if the counter is missing or isn't a number of hours.
 pub fn Record.lamp_hours(self) -> Duration? {
-  cell = try numbers.with_point(try @values.get(lamp_column))
-  hours = try cell.to_float()
+  hours = try @counter()?.to_float()
   if hours >= 0.0 { Duration.from_float_seconds(hours * 3600.0) } else { none }
 }

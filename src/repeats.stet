@@ -10,15 +10,15 @@ data Meaning {
   channel: Text,
   taken: Span?,
   unreadable_time: Text?,
-  hours: Duration?,            // as the check reads them, so that no reading can be dropped
-  values: List<(Text, Text)>,  // in the order of their columns' names
+  counter: Text?,
+  others: List<(Text, Text)>,  // the session and the settings, in the order of their columns' names
 }
 
 spec fn Meaning.has_reading_of(self, record: Record) -> Bool {
   @image == record.image
     and @channel == record.channel
     and @taken == span.parse(record.time)
-    and @hours == record.lamp_hours()
+    and @counter == record.counter()
 }
 
 // `measured` has the settings that have a tolerance.
@@ -26,27 +26,21 @@ fn Meaning.of(record: Record, measured: [Text]) -> Meaning {
   claim result.has_reading_of(record)
 
   taken = span.parse(record.time)
-  values =
-    record.values.map((column, cell) => (column, standard_form(column, cell, measured) else cell))
+  others = record.values.filter_map((column, cell) => {
+    if column == lamp_column { return none }
+
+    // A setting with no tolerance only matches as it's written.
+    (column, if measured.has(column) { numbers.tidy(cell) else cell } else { cell })
+  })
+
   Meaning {
     image: record.image,
     channel: record.channel,
     taken,
     unreadable_time: if taken is none { record.time } else { none },
-    hours: record.lamp_hours(),
-    values: values.sorted(),
+    counter: record.counter(),
+    others: others.sorted(),
   }
-}
-
-// Writes equal numbers alike, in the columns that are read as numbers. Any other setting only
-// matches as it's written. This keeps every digit, where a Duration would round.
-fn standard_form(column: Str, cell: Str, measured: [Text]) -> Text? {
-  if column != lamp_column and not measured.has(column) { return none }
-
-  if numbers.tidy(cell) is some(plain) { return plain }
-
-  // Only the counter can be written like 1e2 or +5.
-  if column == lamp_column { "{try (try numbers.with_point(cell)).to_float()}" } else { none }
 }
 
 // Whether two records are of one image and channel, and have the same time and counter.

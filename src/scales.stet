@@ -1,6 +1,6 @@
 // Puts in order the numbers that a channel has for a setting with a tolerance.
 import ./bands { Band }
-import ./numbers { Number, is_less }
+import ./numbers { Number, is_less, tidy }
 import ./tolerances { Tolerance }
 
 // The band of a value that isn't a number, which overlaps no number's.
@@ -152,8 +152,7 @@ pub fn Scale.describe(self, values: [Text]) -> Text {
   var parts = Set.of(values.filter(value => not @is_number(value))).keys()
   if on_scale.min_by(value => @band(value)) is some(lowest)
       and on_scale.max_by(value => @band(value)) is some(highest) {
-    (some(low), some(high)) =
-      (numbers.tidy(lowest), numbers.tidy(highest)) else panic("both are numbers")
+    (some(low), some(high)) = (tidy(lowest), tidy(highest)) else panic("both are numbers")
     parts.insert(0, if low == high { low } else { "{low} to {high}" })
   }
 
