@@ -1,7 +1,7 @@
 // The instrument's service log, which divides time into periods.
-import unicode
 import ./sheet { Row, Sheet }
 import ./span { Span }
+import ./wording { tells_of_lamp_change }
 
 pub data Event { during: Span, date: Text, description: Text, is_lamp_change: Bool }
 
@@ -34,44 +34,6 @@ pub fn ServiceLog.new(unsorted: [Event]) -> ServiceLog {
   ServiceLog { events, earliest_starts }
 }
 
-const lamp_words = ["lamp", "bulb", "burner"]
-const change_words = ["change", "changing", "replac", "new", "swap", "install"]
-
-// Those count within a word too, as in "lightbulb" or "exchanged", unless it begins like this.
-const unrelated_words = ["unchang", "knew"]
-const between_words = ascii_set_where(byte => not byte.is_letter())
-
-fn mentions(text: Str, stems: [Str]) -> Bool {
-  text.split_in(between_words).any(word => {
-    stems.any(stem => word.contains(stem))
-      and not unrelated_words.any(unrelated => word.starts_with(unrelated))
-  })
-}
-
-fn tells_of_lamp_change(cell: Str) -> Bool {
-  text = unicode.name_key(cell)
-  mentions(without_clamps(text), lamp_words) and mentions(text, change_words)
-}
-
-// The "lamp" in "multiclamp" is no lamp, but the one in "arclamp" is.
-fn without_clamps(text: Str) -> Text { text.replace("arclamp", "lamp").replace("clamp", " ") }
-
-// Only the event can be a bare "lamp", since in another column that may just name a part.
-fn is_lamp_change(description: Str) -> Bool {
-  lamp_words.has(unicode.name_key(description)) or tells_of_lamp_change(description)
-}
-
-fn is_note(description: Str) -> Bool {
-  text = unicode.name_key(description)
-  (text == "note" or text.starts_with("note:")) and not is_lamp_change(description)
-}
-
-// A lamp change that's only told of in another column takes the event's place.
-fn description_of(row: Row, event: Str) -> Text {
-  if is_lamp_change(event) { return event }
-  row.cells.first_where(cell => tells_of_lamp_change(cell)) else event
-}
-
 // Whether a lamp change that any of the row's cells tells of is among the events, at its time.
 spec fn is_heeded(row: Row, time_columns: [Int], events: [Event]) -> Bool {
   every cell in row.cells {
@@ -96,13 +58,17 @@ pub fn read(log: Sheet) -> ServiceLog {
   var events = List<Event>()
   for row in log.rows {
     log.refuse_value_with_no_heading(row)
-    description = description_of(row, log.required(row, event_column))
-    if is_note(description) { continue }
+    event = log.required(row, event_column)
+    (description, is_lamp_change) = match wording.kind_of(event, row.cells) {
+      :note => continue
+      :service => (event, false)
+      :lamp_change(told_by) => (told_by, true)
+    }
 
     date = row.joined(time_columns)
     during = span.parse(date)
       else fail log.error(row, "can't read the time \"{date}\": {span.expected_form}")
-    events.push(Event { during, date, description, is_lamp_change: is_lamp_change(description) })
+    events.push(Event { during, date, description, is_lamp_change })
   }
 
   ServiceLog(events)

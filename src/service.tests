@@ -31,34 +31,6 @@ test "a lamp change divides time however it's worded" {
   expect log_of("2026-03-09,{wording}\n").period(at("2026-03-10")) == 1
 }
 
-table Subject  | text: Str        | is_lamp: Bool {
-  lamp         | "Hg-lamp"        | true
-  lamps        | "LAMPS"          | true
-  arc_lamp     | "arclamp"        | true
-  bulb         | "lightbulb"      | true
-  both         | "clamp and lamp" | true
-  clamp        | "stage Clamp"    | false
-  patch_clamps | "(patch-clamps)" | false
-  filter       | "filter"         | false
-}
-
-table Deed  | text: Str           | is_change: Bool {
-  replaced  | "replaced"          | true
-  exchanged | "Exchanged"         | true
-  renewed   | "renewed"           | true
-  put_back  | "reinstalled"       | true
-  unchanged | "checked,unchanged" | false
-  knew      | "Tom knew"          | false
-  aligned   | "aligned"           | false
-}
-
-test "an entry is a lamp change when its words mean a lamp and a change" {
-  (subject, deed) = (each(Subject.all), each(Deed.all))
-  wording = each("{subject.text} {deed.text}", "{deed.text}: {subject.text}")
-  expect is_lamp_change(wording) == (subject.is_lamp and deed.is_change)
-  expect is_note("note: {wording}") == not is_lamp_change(wording)
-}
-
 fn events_in(cells: Str) -> List<(Text, Bool)> {
   log = read(sheet_of("date,part,event,details\n2026-03-09,{cells}\n"))
   log.events.map(event => (event.description, event.is_lamp_change))
@@ -116,7 +88,6 @@ test "a word means the same wherever it comes in a longer one, in any column" (
   }
 }
 
-expect is_lamp_change("Replaced Hg burner") and not is_lamp_change("lamp aligned")
 expect log_of("2026-03-09,Note: out of oil\n2026-03-10,note\n").events.is_empty()
 expect log_of("").period_name(0) == "none logged"
 
