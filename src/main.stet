@@ -52,7 +52,7 @@ fn read_sheet(file: cli.File) -> Sheet {
   sheet.parse("{file}", contents)
 }
 
-fn read_experiment(options: Options) -> Experiment {
+fn read_experiment(options: Options, ignored: [Text]) -> Experiment {
   claim if succeeds {
     experiment.has_the_images_asked_for(result, options.only_mine)
   }
@@ -65,8 +65,8 @@ fn read_experiment(options: Options) -> Experiment {
   sheets = options.records.map(file => read_sheet(file))
   measured = options.tolerance.map(option => tolerances.column_of(option))
   Experiment(
-    repeats.counted_once(records.read(sheets, options.ignore), measured),
-    records.setting_columns(sheets, options.ignore),
+    repeats.counted_once(records.read(sheets, ignored), measured),
+    records.setting_columns(sheets, ignored),
     assignments,
     service.read(read_sheet(options.log)),
     options.only_mine,
@@ -131,8 +131,9 @@ fn main() -> u8 {
     or (last findings.check returned found and rules.has_nothing_to_warn_of(found))
 
   options = cli.read<Options>("scopecheck", reject_repeats: true) catch e { return cli.report(e) }
-  study = read_experiment(options) catch e { return report_error(2, e.message) }
-  allowed = tolerances.read(options.tolerance, study.setting_columns, options.ignore) catch e {
+  ignored = options.ignore.map(name => sheet.heading_key(name))
+  study = read_experiment(options, ignored) catch e { return report_error(2, e.message) }
+  allowed = tolerances.read(options.tolerance, study.setting_columns, ignored) catch e {
     return report_error(2, e.message)
   }
 

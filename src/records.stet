@@ -12,29 +12,28 @@ const label_columns = ["image", "channel", "date", "time", "group"]
 // `values` has every other column, apart from the cells that say nothing.
 pub data Record { image: Text, channel: Text, time: Text, values: Map<Text, Text> }
 
-// `ignored` has the columns to leave out, as the user typed them.
+// `ignored` has the headings of the columns to leave out.
 pub fn read(sheets: [Sheet], ignored: [Text]) -> List<Record> {
   // This comes first, since a column to ignore may only be in a second heading row.
   for each in sheets { each.refuse_second_heading(["image", "channel"]) }
 
-  skipped = ignored.map(name => sheet.heading_key(name))
-  for heading in skipped {
+  for heading in ignored {
     if label_columns.has(heading) or not sheets.any(each => each.headings.has(heading)) {
       fail InputError { message: "--ignore: the records have no setting called {heading}" }
     }
   }
 
-  sheets.flat_map(each => read_sheet(each, skipped))
+  sheets.flat_map(each => read_sheet(each, ignored))
 }
 
 // Names every setting that has a column, even one that's blank throughout.
 pub fn setting_columns(sheets: [Sheet], ignored: [Text]) -> List<Text> {
-  skipped = ignored.map(name => sheet.heading_key(name)) + ["", session_column, lamp_column]
+  skipped = ignored + ["", session_column, lamp_column]
   headings = Set.of(sheets.flat_map(each => each.headings)).keys()
   headings.filter(heading => not label_columns.has(heading) and not skipped.has(heading))
 }
 
-fn read_sheet(source: Sheet, skipped: [Text]) -> List<Record> {
+fn read_sheet(source: Sheet, ignored: [Text]) -> List<Record> {
   image_column = source.column("image")
   channel_column = source.column("channel")
   time_columns = source.time_columns()
@@ -42,12 +41,12 @@ fn read_sheet(source: Sheet, skipped: [Text]) -> List<Record> {
     row = with_missing_blank(written)
 
     // Even a column with no heading can be left out, by --ignore "".
-    if not skipped.has("") { source.refuse_value_with_no_heading(row) }
+    if not ignored.has("") { source.refuse_value_with_no_heading(row) }
 
     var values = Map<Text, Text>()
     for column, heading in source.headings {
       cell = row.cells[column]
-      if label_columns.has(heading) or skipped.has(heading) or cell.is_empty() { continue }
+      if label_columns.has(heading) or ignored.has(heading) or cell.is_empty() { continue }
       values[heading] = if heading == session_column { cell } else { without_trailing_zeros(cell) }
     }
 

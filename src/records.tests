@@ -3,7 +3,7 @@ import ./helpers { sheet_of }
 test "every column that isn't a label is a value, unless it's ignored or says nothing" {
   first = sheet_of("image,channel,time,group,Gain,Stage X\na,GFP,2026-03-02,control,1.50,17\n")
   second = sheet_of("date,image,channel,gain,filter\n2026-03-03,b,GFP,N/A,none\n")
-  expect read([first, second], ["stage x"]) == [
+  expect read([first, second], ["stage_x"]) == [
     Record {
       image: "a",
       channel: "GFP",

@@ -32,15 +32,12 @@ pub spec fn Tolerance.lets_match(self, a: Text, b: Text) -> Bool {
   }
 }
 
-// `given` has each COLUMN=AMOUNT, and `ignored` each column that's left out, as the user typed
-// them.
+// `given` has each COLUMN=AMOUNT, and `ignored` the heading of each column that's left out.
 pub fn read(given: [Text], settings: [Text], ignored: [Text]) -> List<Tolerance> {
   var allowed = List<Tolerance>()
   for option in given {
     (column, amount) = (column_of(option), option.cut_last('=').1)
-    if ignored.any(each => sheet.heading_key(each) == column) {
-      fail refusal("{column} is also ignored")
-    }
+    if ignored.has(column) { fail refusal("{column} is also ignored") }
 
     if not settings.has(column) { fail refusal("the records have no setting called {column}") }
     if allowed.any(each => each.column == column) { fail refusal("{column} has two tolerances") }
