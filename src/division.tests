@@ -1,5 +1,4 @@
-import ./helpers { Either, measured, shot_with, tolerating, usual }
-import ./tolerances
+import ./helpers { Either, measured, shot_with, tolerances_of, tolerating, usual }
 
 fn names(shots: [Shot], rule: MatchRule = usual) -> List<Text> {
   divide(shots, rule).map(set => set.shots.map(shot => shot.image).join(" "))
@@ -114,7 +113,7 @@ fn drifting_sets(drawn: [Drawn], is_turned: Bool) -> List<List<Int>> {
     for edit shot in shots { shot.settings.reverse() }
   }
 
-  scales = matching.scales_for(shots, names, tolerances.read(options, names, []))
+  scales = matching.scales_for(shots, names, tolerances_of(options, names))
   found = divide(shots, MatchRule { ..usual, scales })
   found.map(set => set.shots.filter_map(shot => shot.image.to_int()).sorted()).sorted()
 }

@@ -10,7 +10,7 @@ import ./service
 import ./sets { ImageSet }
 import ./sheet { Sheet }
 import ./span { Span }
-import ./tolerances
+import ./tolerances { Request, Tolerance }
 
 // Small ranges, so that drawn values often meet.
 pub type Few = Int where 0 <= it <= 2
@@ -53,10 +53,15 @@ pub fn measured(image: Str, settings: [Text], hours: Int = 0, group: Str = "x") 
   Shot { ..shot_with(image, group, hours: hours), settings }
 }
 
+// `options` are such as a=0.2.
+pub fn tolerances_of(options: [Text], settings: [Text]) -> List<Tolerance> {
+  tolerances.read(options.map(option => Request.of(option)), settings, [])
+}
+
 // Lets those settings vary as `options` say, such as a=0.2.
 pub fn tolerating(options: [Text], shots: [Shot]) -> MatchRule {
   names: List<Text> = ["a", "b", "c"]
-  scales = matching.scales_for(shots, names, tolerances.read(options, names, []))
+  scales = matching.scales_for(shots, names, tolerances_of(options, names))
   MatchRule { ..usual, scales }
 }
 

@@ -14,7 +14,7 @@ import ./report
 import ./rules
 import ./service
 import ./sheet { InputError, Sheet }
-import ./tolerances
+import ./tolerances { Request }
 
 type Files = List<cli.File> where it.size > 0, "name at least one file of records"
 
@@ -52,7 +52,9 @@ fn read_sheet(file: cli.File) -> Sheet {
   sheet.parse("{file}", contents)
 }
 
-fn read_experiment(options: Options, ignored: [Text]) -> Experiment {
+// The requests haven't been checked, since that takes the records' settings, and a mistake in one
+// is reported after any in the files. But their columns already decide which records are repeats.
+fn read_experiment(options: Options, ignored: [Text], requests: [Request]) -> Experiment {
   claim if succeeds {
     experiment.has_the_images_asked_for(result, options.only_mine)
   }
@@ -63,7 +65,7 @@ fn read_experiment(options: Options, ignored: [Text]) -> Experiment {
   }
 
   sheets = options.records.map(file => read_sheet(file))
-  measured = options.tolerance.map(option => tolerances.column_of(option))
+  measured = requests.map(request => request.column)
   Experiment(
     repeats.counted_once(records.read(sheets, ignored), measured),
     records.setting_columns(sheets, ignored),
@@ -98,8 +100,9 @@ fn main() -> u8 {
       and (last tolerances.read returned allowed and identical(allowed, asked.tolerances))
   }
 
-  claim before tolerances.read(typed, _, _) {
-    last cli.read<Options> returned given and typed == given.tolerance
+  claim before tolerances.read(asked, _, _) {
+    last cli.read<Options> returned given
+      and asked == given.tolerance.map(option => Request.of(option))
   }
 
   // Either form of output is written from that experiment, and from what the check found.
@@ -132,8 +135,9 @@ fn main() -> u8 {
 
   options = cli.read<Options>("scopecheck", reject_repeats: true) catch e { return cli.report(e) }
   ignored = options.ignore.map(name => sheet.heading_key(name))
-  study = read_experiment(options, ignored) catch e { return report_error(2, e.message) }
-  allowed = tolerances.read(options.tolerance, study.setting_columns, ignored) catch e {
+  requests = options.tolerance.map(option => Request.of(option))
+  study = read_experiment(options, ignored, requests) catch e { return report_error(2, e.message) }
+  allowed = tolerances.read(requests, study.setting_columns, ignored) catch e {
     return report_error(2, e.message)
   }
 

@@ -1,5 +1,7 @@
+import ./helpers { tolerances_of }
+
 fn scale_of(values: [Text], amount: Str) -> Scale {
-  Scale(values, tolerances.read(["gain={amount}"], ["gain"], [])[0])
+  Scale(values, tolerances_of(["gain={amount}"], ["gain"])[0])
 }
 
 test "a comma is a decimal mark, unless it might separate thousands" {

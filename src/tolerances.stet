@@ -32,17 +32,24 @@ pub spec fn Tolerance.lets_match(self, a: Text, b: Text) -> Bool {
   }
 }
 
-// `given` has each COLUMN=AMOUNT, and `ignored` the heading of each column that's left out.
-pub fn read(given: [Text], settings: [Text], ignored: [Text]) -> List<Tolerance> {
+// A COLUMN=AMOUNT that's been taken apart, but not yet checked.
+pub data Request { column: Text, amount: Text }
+
+pub fn Request.of(option: Str) -> Request {
+  (name, amount) = option.cut_last('=')
+  Request { column: sheet.heading_key(name), amount: amount else "" }
+}
+
+// `ignored` has the heading of each column that's left out.
+pub fn read(requests: [Request], settings: [Text], ignored: [Text]) -> List<Tolerance> {
   var allowed = List<Tolerance>()
-  for option in given {
-    (column, amount) = (column_of(option), option.cut_last('=').1)
+  for Request { column, amount } in requests {
     if ignored.has(column) { fail refusal("{column} is also ignored") }
 
     if not settings.has(column) { fail refusal("the records have no setting called {column}") }
     if allowed.any(each => each.column == column) { fail refusal("{column} has two tolerances") }
 
-    tolerance = parse(column, amount else "") else fail refusal(
+    tolerance = parse(column, amount) else fail refusal(
       "{column} needs an amount of 0 or more, as in {column}=0.2, or a percentage from 0% to 100%"
     )
     allowed.push(tolerance)
@@ -50,9 +57,6 @@ pub fn read(given: [Text], settings: [Text], ignored: [Text]) -> List<Tolerance>
 
   allowed
 }
-
-// Names the column in a COLUMN=AMOUNT.
-pub fn column_of(option: Str) -> Text { sheet.heading_key(option.cut_last('=').0) }
 
 fn refusal(problem: Str) -> InputError { InputError { message: "--tolerance: {problem}" } }
 

@@ -19,7 +19,8 @@ test "a percentage is of the number that's nearer to zero" {
 }
 
 fn outcome(given: [Text]) -> Text {
-  found = read(given, ["power_mw", "a=b"], ["stage_x"]) catch e { return e.message }
+  requests = given.map(option => Request.of(option))
+  found = read(requests, ["power_mw", "a=b"], ["stage_x"]) catch e { return e.message }
   found.map(each => "{each.column} by {each.as_typed}").join(", ")
 }
 
