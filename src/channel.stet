@@ -44,7 +44,7 @@ pub data Lacking { image: Text, reason: Lack }
 // that's blank throughout, such as the laser power for brightfield, doesn't apply.
 pub data Columns { settings: List<Text>, has_session: Bool, has_lamp_counter: Bool }
 
-pub data Channel { name: Text, columns: Columns, shots: List<Shot>, lacking: List<Lacking> }
+pub data Channel { columns: Columns, shots: List<Shot>, lacking: List<Lacking> }
 
 // The image is wholly after the events before its period, and wholly before the rest.
 pub spec fn is_placed_in_time(shot: Shot, log: ServiceLog) -> Bool {
@@ -170,7 +170,7 @@ pub fn Channel.of(study: Experiment, name: Str) -> Channel {
     shots.push(shot)
   }
 
-  Channel { name, columns, shots, lacking }
+  Channel { columns, shots, lacking }
 }
 
 fn columns_of(study: Experiment, channel: Str) -> Columns {

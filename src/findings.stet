@@ -76,7 +76,7 @@ fn check_channel(study: Experiment, name: Str, criteria: Criteria) -> Findings {
   claim rules.names_what_parts_the_groups(result)
   claim rules.no_sets_could_be_one(result, study)
 
-  Channel { columns, shots, lacking, .. } = Channel.of(study, name)
+  Channel { columns, shots, lacking } = Channel.of(study, name)
   match_rule = MatchRule {
     lamp_age: if columns.has_lamp_counter { criteria.lamp_hours } else { criteria.lamp_days },
     splits_sessions: criteria.splits_sessions,
