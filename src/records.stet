@@ -77,8 +77,10 @@ pub fn Record.counter(self) -> Text? {
   numbers.tidy_any_form(cell) else cell
 }
 
+pub fn Record.lamp_hours(self) -> Duration? { hours_on(@counter()) }
+
 // Returns none if the counter is missing or isn't a number of hours.
-pub fn Record.lamp_hours(self) -> Duration? {
-  hours = try @counter()?.to_float()
+pub fn hours_on(counter: Text?) -> Duration? {
+  hours = try counter?.to_float()
   if hours >= 0.0 { Duration.from_float_seconds(hours * 3600.0) } else { none }
 }

@@ -18,7 +18,7 @@ spec fn Meaning.has_reading_of(self, record: Record) -> Bool {
   @image == record.image
     and @channel == record.channel
     and @taken == span.parse(record.time)
-    and @counter == record.counter()
+    and records.hours_on(@counter) == record.lamp_hours()
 }
 
 // `measured` has the settings that have a tolerance.
@@ -43,12 +43,14 @@ fn Meaning.of(record: Record, measured: [Text]) -> Meaning {
   }
 }
 
-// Whether two records are of one image and channel, and have the same time and counter.
+// Whether two records are of one image and channel, and have the same time and counter. That's true
+// of identical ones anyway, but the prover can't tell that reading a counter always returns.
 spec fn are_one_reading(a: Record, b: Record) -> Bool {
-  a.image == b.image
-    and a.channel == b.channel
-    and span.parse(a.time) == span.parse(b.time)
-    and a.lamp_hours() == b.lamp_hours()
+  identical(a, b)
+    or (a.image == b.image
+      and a.channel == b.channel
+      and span.parse(a.time) == span.parse(b.time)
+      and a.lamp_hours() == b.lamp_hours())
 }
 
 // Keeps the first of the records that mean the same, so that a repeat can't change the report.

@@ -112,6 +112,7 @@ pub spec fn follows_criteria(found: Findings, criteria: Criteria) -> Bool {
 // Rule 5: each setting, the session and the lamp age is said to track the treatment exactly when
 // no value of one group matches any of the other.
 pub spec fn names_what_parts_the_groups(found: Findings) -> Bool {
+  opaque
   placed = found.sets.flat_map(set => set.shots)
   every each in found.comparisons, factor: Factor {
     tracks_wholly(each.tracked, factor)

@@ -133,6 +133,17 @@ proof fn levels_stand_for_images(
   } by {
     if factor is :setting(index) { rule.bands_stand_for_values(a, b, index) }
   }
+
+  // Two levels that match are those of two images that do.
+  prove if not have_no_match(ours, theirs) {
+    not are_apart(shots, first, second, factor, rule)
+  } by {
+    x = ours.first_where(x => any y in theirs { x.matches(y) }) else never
+    y = theirs.first_where(y => x.matches(y)) else never
+    a = shots.first_where(a => a.group == first and is_level_of(x, factor, a, rule)) else never
+    b = shots.first_where(b => b.group == second and is_level_of(y, factor, b, rule)) else never
+    prove have_in_common(a, b, factor, rule)
+  }
 }
 
 // A group that has no usable image has no levels, and nothing tracks it.
