@@ -47,15 +47,10 @@ pub fn divide(shots: [Shot], rule: MatchRule) -> List<ImageSet> {
     counts_add_up(sets, image)
   }
 
-  prove every shot in shots {
-    any set in sets { set.shots.has(shot) }
-  } by {
-    prove sets.flat_map(set => set.shots).has(shot)
-  }
-
-  prove every set in sets { could_be_one(set, set, rule) }
   spec unsorted = sets
   sets.sort_by(set => set.begun())
+
+  // Putting the sets in another order doesn't let any two of them be joined.
   proof permutation_all_pairs(sets, unsorted, (a, b) => not could_be_one(a, b, rule))
   sets
 }

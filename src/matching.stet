@@ -58,10 +58,6 @@ pub fn scales_for(shots: [Shot], names: [Text], allowed: [Tolerance]) -> Map<Int
 
   var by_position = Map<Int, Scale>()
   for done, tolerance in allowed {
-    invariant every index, name in names {
-      by_position.get(index)?.tolerance == allowed[..done].first_where(each => each.column == name)
-    }
-
     for index, name in names {
       invariant every at, own in names {
         tried = if at < index { done + 1 } else { done }

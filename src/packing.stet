@@ -201,6 +201,8 @@ fn grown(
   for next in nearby {
     invariant left.size == old left.size
       and every at, each in left { each is none or each == (old left)[at] }
+
+    // A member only moves from what's left into the set.
     invariant every at: Int {
       set.members.count_of(at) + times_left(left, at)
         == (old set).members.count_of(at) + times_left(old left, at)
