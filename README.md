@@ -1,14 +1,44 @@
 # scopecheck
 
-Before you compare the brightness of treated and untreated cells, check that the microscope treated
-them alike. scopecheck divides your images into sets that were taken under comparable conditions,
-and warns when your groups differ in settings, session or lamp age as well as in treatment.
+scopecheck is a command for people who compare the brightness of treated and untreated cells on a
+shared microscope. If someone changed a setting or the lamp between your sessions, your groups may
+differ because of that, and not because of the treatment. scopecheck divides your images into sets
+that were taken under comparable conditions, and tells you which groups you can fairly compare. It
+reads three CSV files, and doesn't open the images themselves.
+
+## Checking an experiment
+The folder example/ has a small experiment. Its **records** have a row for each image in each color
+channel, with the time and the microscope's settings:
+
+    image,channel,time,objective,exposure_ms,gain,lamp_hours
+    c1,DAPI,2026-03-02 09:10,40x,50,1,181.2
+    c1,GFP,2026-03-02 09:10,40x,200,1,181.2
+    c2,DAPI,2026-03-02 09:25,40x,50,1,181.4
+
+Its **groups** say how each image's cells were treated:
+
+    image,group
+    c1,control
+    c2,control
+    l1,low dose
+
+Its **service log** says what was done to the microscope, and when:
+
+    date,event,by
+    2026-01-12,lamp replaced,Priya
+    2026-03-02,note: out of immersion oil,Tom
+    2026-03-09,lamp replaced,Priya
+
+From the top of this project, build the program and then check the example:
 
     stet build -o tmp/scopecheck
     tmp/scopecheck example/records.csv --groups example/groups.csv --log example/service-log.csv
 
-For each color channel it prints the sets, the images that lack data, the stray images and a verdict
-on each pair of groups. Here is part of the example's report:
+For each channel, the report lists the sets, the images that can't be used and a verdict on each
+pair of groups. Here is part of what it says about GFP:
+
+      Lacking data
+        no exposure_ms recorded: h3
 
       Stray images
         l3 (low dose): in set 2, apart from set 1
@@ -22,38 +52,58 @@ on each pair of groups. Here is part of the example's report:
         gain tracks the treatment
           control: 1
           high dose: 2
+        lamp or service tracks the treatment
+          control: after "lamp replaced" (2026-01-12)
+          high dose: after "lamp replaced" (2026-03-09)
 
-It exits with 0 if there are no warnings, 1 if there are, 2 for a mistake in the input, and 3 if the
-report couldn't be written.
+So you can compare the control with the low dose, if you leave out l3. You can't compare it with the
+high dose, which was taken with another gain and a new lamp.
 
-## The inputs
-All are CSV files in UTF-8, with commas, semicolons or tabs. It doesn't open the images themselves.
+The command exits with 1 here, because it has warnings. It exits with 0 if there are none, 2 for a
+mistake in the input, and 3 if the report couldn't be written.
 
-| File | A row for each | Columns |
-|-|-|-|
-| Records (one file or several) | image and channel | `image`, `channel`, `time`, and optionally `session` and `lamp_hours`. Every other column is a setting, apart from `group`. |
-| `--groups` | image | `image`, `group` |
-| `--log` | service event | `date`, `event` |
+## What the report means
+- Images in one **set** have matching settings, no service event between them, and a lamp age within
+  the limit. Every entry in the log is a service event, unless its `event` is `note` or begins with
+  `note:`. So is a lamp counter that goes back, and a note that tells of a lamp change in any of its
+  columns.
+- An image **lacks data** if it has no group, no record in the channel, or no value for something
+  that's recorded for your other images there. It also does if it could be on either side of a
+  service event, so give the time of an event that was on a day when you took images, and log any
+  lamp change that the report says is missing.
+- A **stray** image is in a set that holds no other group, and isn't its own group's main set.
+- A setting, session or lamp age **tracks the treatment** if two groups have no value of it in
+  common, and **partly** does if at most half of each group can be matched in the other. Values that
+  match count as in common.
+- A comparison has **no fair basis** if no set contains both groups.
 
-Give several exports as separate files. Two that were joined into one are refused at the second
-heading row. A record that's given again counts once, even if a spreadsheet has made `09:00` into
-`9:00`, or `4.5` into `4,5` in `lamp_hours` or a setting with a tolerance.
+## Writing your own files
+Save each file as CSV in UTF-8, with commas, semicolons or tabs between the cells.
+- The records need the columns `image`, `channel` and `time`. They may also have `session`, and
+  `lamp_hours` for the lamp's counter. Every other column is a setting, apart from `group`.
+- The groups need the columns `image` and `group`.
+- The log needs the columns `date` and `event`.
 
 Write times as `2026-03-09`, `2026-03-09 14:30` or `2026-03-09T14:30:05`, on the lab's clock and with
 no time zone. They can be in a `date` column, a `time` column, or split between the two.
 
-| Option | |
-|-|-|
-| `--control GROUP` | Compare each group with this one only. |
-| `--ignore COLUMN` | Leave out a column that doesn't affect brightness, such as the stage position. |
-| `--tolerance COLUMN=AMOUNT` | Let a measured setting vary within a set, as in `power_mw=0.2` or `exposure_ms=1%`. Give it once for each such setting. |
-| `--lamp-hours N` | How far `lamp_hours` may vary within a set (50). |
-| `--lamp-days N` | How many days a set may span, where `lamp_hours` isn't recorded (30). |
-| `--split-sessions` | Never put two sessions in one set. |
-| `--only-mine` | Leave out the images that the groups file doesn't name. |
-| `--csv` | List each image's set as CSV, in place of the report, to join to your measurements. |
+You can give several files of records. Keep them separate, since two that were joined into one are
+refused at the second heading row. A record that's given again counts once, even if a spreadsheet
+has made `09:00` into `9:00`, or `4.5` into `4,5` in `lamp_hours` or a setting with a tolerance.
 
-## Other people's images
+## Options
+| Option | What it does |
+|-|-|
+| `--control GROUP` | It compares each group with this one only. |
+| `--ignore COLUMN` | It leaves out a column that doesn't affect brightness, such as the stage position. |
+| `--tolerance COLUMN=AMOUNT` | It lets a measured setting vary within a set, as in `power_mw=0.2` or `exposure_ms=1%`. Give it once for each such setting. |
+| `--lamp-hours N` | It sets how far `lamp_hours` may vary within a set. The default is 50. |
+| `--lamp-days N` | It sets how many days a set may span, where `lamp_hours` isn't recorded. The default is 30. |
+| `--split-sessions` | It keeps two sessions from sharing a set. |
+| `--only-mine` | It leaves out the images that the groups file doesn't name. |
+| `--csv` | It lists each image's set as CSV, in place of the report, to join to your measurements. |
+
+### Other people's images
 If the records hold everybody's images, each one that isn't yours is listed as lacking data. With
 `--only-mine`, an image is yours if the groups file names it exactly, even with a blank group. The
 others aren't listed in the report or the CSV, and aren't a warning. So that you notice if you
@@ -64,7 +114,7 @@ forgot to name some of your own, the report's Summary ends by counting them, if 
 This is safer than deleting their rows. Their lamp counters are still followed, and may be all that
 shows a lamp change between two of your images.
 
-## Settings that are measured
+### Settings that are measured
 A power of 5 mW may be recorded as 4.97, 5.03 and 5.01. With `--tolerance power_mw=0.2`, two numbers
 in that column match if they differ by 0.2 or less, in every channel. The amount is a plain decimal,
 or a percentage up to 100% of the number that's nearer to zero. Nothing is rounded, so 1.0 and 1.1
@@ -81,21 +131,6 @@ more than one thing drifts, the rule is:
    cut is made within the pieces that the last one left.
 2. Take the pieces in that order, from the lowest values up. Each joins the first set in which it
    matches every image, or else begins a set.
-
-## What the report means
-- Images in one **set** have matching settings, no service event between them, and a lamp age within
-  the limit. Every entry in the log is a service event, unless its `event` is `note` or begins with
-  `note:`. So is a lamp counter that goes back, and a note that tells of a lamp change in any of its
-  columns.
-- An image **lacks data** if it has no group, no record in the channel, or no value for something
-  that's recorded for your other images there. It also does if it could be on either side of a
-  service event, so give the time of an event that was on a day when you took images, and log any
-  lamp change that the report says is missing.
-- A **stray** image is in a set that holds no other group, and isn't its own group's main set.
-- A setting, session or lamp age **tracks the treatment** if two groups have no value of it in
-  common, and **partly** does if at most half of each group can be matched in the other. Values that
-  match count as in common.
-- A comparison has **no fair basis** if no set contains both groups.
 
 ## Limits that can mislead you
 A lamp change can be missed or misdated, so log every one, in plain English and with its time.
@@ -164,26 +199,29 @@ Three things are also proved of reading the files, once they've been split into 
 - Dropping repeated records loses no image from any channel, and no time or reading of the counter.
 
 The proofs don't rule out a crash. They also assume that the numbers of a setting with a tolerance
-were sorted correctly, which is checked on every run. The rest is only tested:
-- The rest of reading the files, with their times, numbers and lamp hours, and reading each
-  tolerance. That includes refusing a second heading row. A counter that can't be read or dated
-  shows no lamp change.
-- Telling whether two records' settings and sessions agree, and that a repeat changes nothing.
-- Telling from its wording whether a log entry is a note or a lamp change, and which cell is quoted.
-- Exactly when a lamp change that nobody logged is taken to have happened. That decides which images
+were sorted correctly, which is checked on every run. These jobs are only tested:
+- It reads the rest of the files, with their times, numbers and lamp hours, and takes apart each
+  `--ignore` and `--tolerance`. That includes refusing a second heading row.
+- It tells whether two records' settings and sessions agree, so that a repeat changes nothing.
+- It tells from the wording whether a log entry is a note or a lamp change, and which cell to quote.
+- It decides exactly when a lamp change that nobody logged happened. That settles which images
   between the two records, or on their days, lack data or go with which lamp.
-- Telling apart two sessions that were worked out from the times. When each one began is proved, but
-  they're compared by their names, which aren't.
-- Where drifting values are cut, and that this doesn't depend on the groups or on the rows' order.
-- Finding strays, the groups that the sets connect, and what partly tracks the treatment.
-- Writing the report and the CSV. That includes their counts and ranges of values, what two sets are
-  said to differ in, the reasons for lacking data and the "Left out" line.
+- It tells apart two sessions that were worked out from the times. When each one began is proved,
+  but they're compared by their names, which aren't.
+- It chooses where to cut drifting values, whatever the groups and the rows' order.
+- It finds strays, the groups that the sets connect, and what partly tracks the treatment.
+- It writes the report and the CSV. That includes their counts and ranges of values, what two sets
+  are said to differ in, the reasons for lacking data and the "Left out" line.
 
 The whole command is compared with a slow model on generated experiments, which have times of day,
 counters, sessions, notes, other people's images, tolerances and other options. That covers the
 sets, strays, verdicts, tracking, the number left out and the exit code.
 
-100,000 images in three channels, with four groups, take about 4 seconds and 1 GB of memory. With three
-noisy settings and tolerances so tight that each image is a set of its own, they take about 10
+To run the proofs and the tests, use `stet prove --thorough` and `stet test --thorough --scripts`.
+A module's tests are beside it in src/, and those of the whole command are in src/command/.
+
+## Speed
+With four groups, 100,000 images in three channels take about 4 seconds and 1 GB of memory. With
+three noisy settings and tolerances so tight that each image is a set of its own, they take about 10
 seconds. Each further setting that's cut adds to that: one channel with 8 took up to 7 seconds, and
 with 16 up to 30.
