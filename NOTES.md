@@ -21,82 +21,76 @@
 10. Giving a record again, with its time and numbers meaning the same, changes no set or warning.
 
 ## Other rules
+These are the ones that neither SPEC.md nor README.md gives.
+
+### Reading the files
 - Names of images, groups and channels match exactly, so `Aa` and `aa` are two groups. Headings
   ignore case, and a space in one is the same as an underscore.
-- A setting with no tolerance matches exactly, apart from zeros at the end of a decimal, so 200.0 is
-  200.
-- With a tolerance, two plain decimals match if they differ by that amount or less, worked out
-  exactly. A percentage is of the one that's nearer to zero. Any other value matches only itself.
-  05, .5 and 5. are plain decimals, but +5 isn't.
-- A point is always a decimal mark, so 1.200 lamp hours is 1.2. A comma is one only in `lamp_hours`
-  and in a setting that has a tolerance, and not before exactly three digits. In another setting,
-  1,50 doesn't match 1,5. A tolerance's amount can't have one.
+- In a number, a point is always a decimal mark, and zeros at the end of a decimal don't count, so
+  1.200 is 1.2. Otherwise a setting with no tolerance matches as it's written, so 05 isn't 5, -0
+  isn't 0 and 1,50 isn't 1,5. With a tolerance, and in `lamp_hours`, 05, .5 and 5. are numbers, and
+  a comma is a decimal mark unless exactly three digits follow. Only `lamp_hours` can be written
+  like +5 or 1e2. A tolerance's amount can't have a comma.
 - In the records, a blank, `?`, `NA`, `N/A`, `#N/A`, `NaN`, `null` or `unknown` is a missing value,
   in any column and in capitals or not, so a channel can't be called `Na`. `none` is a real value.
-  Among the groups only a blank is missing, since NA can be a treatment.
-- A setting that none of the groups' images has in a channel isn't compared there, and the report
-  says so. If that leaves no setting, every image lacks data in that channel.
-- The channels are those in which an image that has a group was taken. Other images are listed as
-  lacking a group, unless `--only-mine` leaves them out, and only their lamp counter is used.
-- An image that's left out counts once, however many records, channels or files it's in, and even if
-  it's only in a channel that I never used. Its rows are still read, so a mistake that stops the
-  check does so there too, and a column that only they fill is still named as not compared. The
-  count is written like the Summary's others, as in `1,200 images`.
-- A record that's repeated counts once, and the report quotes the first. If two for one image and
-  channel differ, it lacks data, even if they're within a tolerance. Two times agree if they stand
-  for the same day, minute or second, so 9:00 is 09:00, but 09:00:00 isn't. In `lamp_hours` and in a
-  setting that has a tolerance, equal numbers agree, such as 4,5 and 4.5. Any other setting has to
-  match as it would in a set.
-- An image whose time or lamp hours can't be read lacks data. These stop the check instead: a log
-  entry that can't be dated, a missing image, channel or event, values under no heading, an image in
-  two groups, fewer than two groups, and groups none of whose images has a record.
-- A column with no heading is fine in any file if it has no values. `NA` and the like are values in
-  the groups and the log.
-- A second heading row stops the check, whatever the options. In the records that's a row with the
-  cells `image` and `channel`, and in the groups one with `image` and `group`. They may be in any
-  columns, are matched as headings are, and may follow a byte-order mark.
+  In the groups and the log only a blank is missing, since NA can be a treatment.
+- In any file, a column with no heading stops the check exactly when it has a value.
+- A second heading row is one with the cells `image` and `channel` in the records, or `image` and
+  `group` in the groups. They may be in any columns, are matched as headings are, and may follow a
+  byte-order mark. It stops the check whatever the options.
+- These stop the check too, whoever's row they're in: a log entry that can't be dated, a missing
+  image, channel or event, an image in two groups, fewer than two groups, and groups none of whose
+  images has a record.
+- A time stands for its whole last unit: a day, a minute or a second. A fraction is dropped.
+- Of a record and its repeats, the report quotes the first. If two for one image and channel differ,
+  it lacks data, even if they're within a tolerance. Two times agree if they stand for the same day,
+  minute or second, so 09:00:00 isn't 09:00. Two values agree if they're the same by the rule on
+  numbers above.
+
+### Options
 - An option that's given twice stops the check, apart from `--ignore`, `--tolerance` and those that
   take no value. So there's only one log.
 - A tolerance stops the check if its amount is bad or absent, or if its column isn't a setting in
   the records, is also ignored or already has one. The message names the column.
-- A counter that can't be read or dated shows no lamp change, and nor does one that's `--ignore`d.
-- A time stands for its whole last unit: a day, a minute or a second. A fraction is dropped. A time
-  of 00:00:00 is real, so a lamp change that's logged so comes before all of that day's images.
-- A new session only starts a new set with `--split-sessions`. Groups that were taken in different
-  sessions get a warning either way.
+- With `--only-mine`, an image that's left out is counted even if it's only in a channel that I
+  never used.
+
+### Lamp changes
+- An event is a lamp change if it's just "lamp", "bulb" or "burner". So is any entry with a cell
+  that has one of those along with a form of change, replace, new, swap or install. Each cell is
+  judged alone. Unless the event is itself a lamp change, the report quotes the first such cell.
+- Those words count within a longer one too, as in "lightbulb" or "exchanged", but not in one that
+  begins like "unchanged" or "knew". "Lamp" never counts in "clamp", wherever in a word that comes,
+  except in "arclamp". "Chang" counts only in "change" or "changing".
+- A counter may go back by any amount to show a change, unless it's `--ignore`d. The report mentions
+  such a change, but by itself it isn't a warning. Drops that overlap in time are one change, in the
+  time that they have in common.
+- Such a change is put in the gap between its two readings, and never within the minute or second of
+  one. If one has only a date, the change may have come on that day. An image from that day then
+  lacks data, in any channel, unless its record's own counter can't be the other lamp's. They all do
+  if a channel that shows the drop has a reading on that day that fits the other lamp.
+
+### Sets
+- The channels are those in which an image that has a group was taken. Of any other image, only the
+  lamp counter is used.
+- A setting that none of the groups' images has in a channel isn't compared there. If that leaves no
+  setting, every image lacks data in that channel.
 - Without a `session` column, a pause of over 4 hours between the groups' images begins a session.
-  An image that has only a date counts as taken at midnight, for this and for lamp age.
-- Without `lamp_hours`, lamp age is the days since the last lamp change, or since the first image if
-  the log has none before it.
-- An event is a lamp change if it's just "lamp", "bulb" or "burner", or has one of those along with
-  a form of change, replace, new, swap or install. That holds even for a note. They count within a
-  word too, as in "lightbulb" or "exchanged", but not in one that begins like "unchanged" or "knew".
-  "Lamp" never counts in "clamp", wherever in a word that comes, except in "arclamp". "Chang" counts
-  only in "change" or "changing".
-- An entry is also a lamp change if one of its other cells has both such words. Each cell is judged
-  alone, and there a bare "lamp" isn't enough. Unless the event is itself a lamp change, the report
-  quotes the first such cell in its place. The entry still needs an event.
-- A counter that goes back by any amount, between any two readings of one channel, with no lamp
-  change logged there, counts as one in every channel. The report mentions it, but by itself it
-  isn't a warning. Drops that overlap in time are one change, in the time that they have in common.
-- Such a change is put in the gap between its two readings. If one has only a date, the change may
-  have come on that day. An image from that day then lacks data, in any channel, unless its record's
-  own counter can't be the other lamp's. They all do if a channel that shows the drop has a reading
-  on that day that fits the other lamp. Logging the change, with its time, settles it.
-- A counter that leaps isn't a lamp change, so readings of 45 and 1 that have only the same date
-  share a set.
-- A lamp is taken not to have been changed within the minute or second of a reading.
-- Where lamp age or a setting drifts past its limit, the closest values are joined first, by their
-  plain difference and the lower pair on a tie, so that the sets are cut at wide gaps. Two images
-  within the limit can therefore be in different sets.
+  Without `lamp_hours`, lamp age is the days since the last lamp change, or since the first image if
+  the log has none before it. For both, an image that has only a date counts as taken at midnight.
+- Lamp age that drifts is cut as a setting is. The closest values are those with the least plain
+  difference, even under a percentage. Two images within the limit can end up in different sets.
 - Which images go together doesn't depend on their groups, or on the order of the rows, the columns
   or the options.
+
+### The report
 - A group's main set has the most of its images among the sets that it shares with another group,
   or among all of its sets if it shares none. A tie goes to the earlier set.
-- Only images that are in a set count toward what tracks the treatment. Two lamp ages match there if
-  they're within the limit, and two values of a setting if they're within its tolerance.
-- The report names each tolerance that applies in a channel, in the options' order and as typed. It
-  gives such a setting's values as the lowest and highest number, and then any others once each, in
-  the order taken. It only says that two sets differ in it if some two of their images don't match.
-- One image of each group in a set is enough for a fair basis. The verdict gives the numbers.
+- One image of each group in a set is enough for a fair basis.
+- Only images that are in a set count toward what tracks the treatment, even partly. The session can
+  track it with or without `--split-sessions`.
+- The report names each setting that has a column but isn't compared in a channel. It names each
+  tolerance that applies there, in the options' order and as typed. After such a setting's range it
+  gives any other values once each, in the order taken.
+- It only says that two sets differ in something if some two of their images don't match in it.
 - `--csv` writes names exactly, and doesn't guard against a spreadsheet reading one as a formula.

@@ -1,5 +1,10 @@
-// The rules in NOTES.md. `findings.check` claims rules 1 to 5 and 7 of what it finds in each
-// channel, and main claims rules 6 and 8.
+// The ten rules in NOTES.md that must always hold. This file states the first eight.
+// - Rules 1 to 5 and 7: `findings.check` claims them of what it finds in each channel. For rule 1,
+//   `service.read` also claims that a lamp change counts in any column of the log.
+// - Rules 6 and 8: main claims them, along with rule 2 in terms of the groups file.
+// - Rule 9: `Sheet.refuse_second_heading` keeps it. It's only tested, in command/headings.tests.
+// - Rule 10: `repeats.counted_once` keeps it, and claims only that no image or reading is lost. The
+//   rest is tested, in repeats.tests and command/repeated_records.tests.
 import ./channel { Shot, has_all_data, is_placed_in_time, is_true_to, records_of }
 import ./comparisons { is_made_if_wanted, names_the_shared_sets, share_a_set }
 import ./counter { goes_back }
