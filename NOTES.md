@@ -30,7 +30,7 @@ These are the ones that neither SPEC.md nor README.md gives.
   1.200 is 1.2. Otherwise a setting with no tolerance matches as it's written, so 05 isn't 5, -0
   isn't 0 and 1,50 isn't 1,5. With a tolerance, and in `lamp_hours`, 05, .5 and 5. are numbers, and
   a comma is a decimal mark unless exactly three digits follow. Only `lamp_hours` can be written
-  like +5 or 1e2. A tolerance's amount can't have a comma.
+  like +5 or 1e2. A tolerance's amount can't have a comma, and a session's name isn't a number.
 - In the records, a blank, `?`, `NA`, `N/A`, `#N/A`, `NaN`, `null` or `unknown` is a missing value,
   in any column and in capitals or not, so a channel can't be called `Na`. `none` is a real value.
   In the groups and the log only a blank is missing, since NA can be a treatment.
